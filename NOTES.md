@@ -1,0 +1,24 @@
+# Notes
+
+## Open questions about the spec
+- **Is the processor ours or the caller's?** The spec calls it invented and simulated, so the package
+  has it: thirty events, four counters of 16 bits, a clock and an alarm. The caller supplies the work
+  that runs on it. The processor stands still while its counters are being read or reassigned, so
+  measuring costs a task no simulated cycles.
+- **How does an event come to be counted for the whole run?** Either all the groups fit at once, or
+  the caller pins its group, or it happens to be in every round. A group that can't fit beside the
+  pinned ones could never be counted, so it's refused too.
+- **What if an event is in two groups?** They share one counter when both are on. Each group's
+  figures still cover only the cycles in which that whole group was on, so two groups may give
+  different estimates of one event.
+
+## Rules that must always hold
+1. The events of one group are counted over exactly the same cycles.
+2. An event that was counted for a task's whole run is exact, however often its counter wrapped and
+   however often the task was switched out.
+3. A group that can never fit is refused at the start, and a group that can fit is never refused.
+4. A figure is called exact only if it was observed for the whole run. An estimate says how long it
+   was observed, and what was never observed gets no number.
+5. No task is charged for another task's events or cycles.
+6. No group is starved: a task that runs for one turn of each round has seen every group, however
+   the task switches fall.

@@ -1,32 +1,137 @@
 // Matches events to counters by augmenting paths (Kuhn's algorithm).
 
-import ./events { Assignment, Event, counter_count }
+part proofs/matching
+
+import ./events { Assignment, Counter, Event, counter_count }
 
 pub const all_idle: Assignment = [none; counter_count]
+
+// Whether each counter has been tried in the search for one augmenting path.
+type Tried = [Bool; counter_count]
 
 // Gives a counter to each of the events as well as to those that have one, which may have to move.
 // Returns none if there's no way to count them all at once.
 pub fn extended(assignment: Assignment, events: [Event]) -> Assignment? {
+  proved require is_legal(assignment)
+
+  claim if result is some(grown) {
+    is_legal(grown) and every event: Event {
+      counts(grown, event) == (counts(assignment, event) or events.has(event))
+    }
+  }
+
+  claim if result is none {
+    every other: Assignment { not is_extension(other, assignment, events) }
+  }
+
   var grown = assignment
-  for event in events {
+  for at, event in events {
+    invariant is_legal(grown)
+    invariant every each: Event {
+      counts(grown, each) == (counts(assignment, each) or events[..at].has(each))
+    }
+
     if grown.has(event) { continue }
     var tried = [false; counter_count]
-    if not place(event, edit grown, edit tried) { return none }
+    if not place(event, edit grown, edit tried) {
+      prove every other: Assignment { not is_extension(other, assignment, events) } by {
+        if is_extension(other, assignment, events) {
+          prove every each: Event {
+            if counts(grown, each) { counts(other, each) }
+          }
+
+          prove counts_all_of(other, grown)
+          too_few_counters(grown, tried, event, other)
+        }
+      }
+
+      return none
+    }
   }
 
   grown
 }
 
 // Finds the event a counter that hasn't been tried, by moving other events along if it has to.
-fn place(event: Event, edit assignment: Assignment, edit tried: [Bool; counter_count]) -> Bool {
+fn place(event: Event, edit assignment: Assignment, edit tried: Tried) -> Bool {
+  decreases Int(not tried[0]) + Int(not tried[1]) + Int(not tried[2]) + Int(not tried[3])
+
+  claim every c in 0..counter_count {
+    if (old tried)[c] { tried[c] and assignment[c] == (old assignment)[c] }
+  }
+
+  claim if result {
+    (if is_allowed(old assignment) { is_allowed(assignment) }) and every each: Event {
+      untried_uses(assignment, old tried, each)
+        == untried_uses(old assignment, old tried, each) + Int(each == event)
+    }
+  } else {
+    assignment == old assignment
+      and is_dead_end(assignment, old tried, tried)
+      and has_tried_all(tried, event)
+  }
+
   for counter in 0..counter_count {
+    invariant assignment == old assignment and is_dead_end(assignment, old tried, tried)
+    invariant every c in 0..counter_count {
+      if (old tried)[c] { tried[c] }
+    }
+
+    invariant every c in 0..counter {
+      if event.can_use(c) { tried[c] }
+    }
+
     if tried[counter] or not event.can_use(counter) { continue }
     tried[counter] = true
+    spec before = tried
     holder = assignment[counter]
     if holder is some(other) and not place(other, edit assignment, edit tried) { continue }
+    spec moved = assignment
     assignment[counter] = event
+    prove every each: Event {
+      untried_uses(assignment, old tried, each)
+        == untried_uses(old assignment, old tried, each) + Int(each == event)
+    } by {
+      replaces_holder(old assignment, moved, assignment, old tried, before, counter, event, each)
+    }
+
     return true
   }
 
   false
+}
+
+pub spec fn counts(assignment: Assignment, event: Event) -> Bool {
+  assignment[0] == event
+    or assignment[1] == event
+    or assignment[2] == event
+    or assignment[3] == event
+}
+
+pub spec fn counts_all_of(assignment: Assignment, other: Assignment) -> Bool {
+  every c in 0..counter_count {
+    if other[c] is some(event) { counts(assignment, event) }
+  }
+}
+
+// Each counter is able to count its event.
+pub spec fn is_allowed(assignment: Assignment) -> Bool {
+  every c in 0..counter_count {
+    if assignment[c] is some(event) { event.can_use(c) }
+  }
+}
+
+// It's allowed, and no event has two counters.
+pub spec fn is_legal(assignment: Assignment) -> Bool {
+  is_allowed(assignment) and every c in 0..counter_count {
+    every d in 0..counter_count {
+      c == d or assignment[c] is none or assignment[c] != assignment[d]
+    }
+  }
+}
+
+pub spec fn is_extension(other: Assignment, assignment: Assignment, events: [Event]) -> Bool {
+  is_allowed(other)
+    and counts_all_of(other, assignment)
+    and every event in events { counts(other, event) }
 }

@@ -1,5 +1,3 @@
-import ./events { Counter }
-
 test "an event moves over for one that has only one counter" {
   expect extended(all_idle, [:branch_misses, :icache_misses])
     == [:icache_misses, :branch_misses, none, none]

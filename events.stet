@@ -1,6 +1,7 @@
 // The invented processor's data sheet: its counters, and the events that each can count.
 
 pub const counter_count = 4
+pub const event_count = 30
 
 pub type Counter = Int where 0 <= it < counter_count
 
@@ -45,3 +46,7 @@ pub fn Event.can_use(self, counter: Counter) -> Bool { ((@counter_mask >> counte
 
 // The event that each counter is set to count, or none for a counter that's idle.
 pub type Assignment = [Event?; counter_count]
+
+pub const all_idle: Assignment = [none; counter_count]
+
+expect Event.all.size == event_count

@@ -4,8 +4,6 @@ part proofs/matching
 
 import ./events { Assignment, Counter, Event, counter_count }
 
-pub const all_idle: Assignment = [none; counter_count]
-
 // Whether each counter has been tried in the search for one augmenting path.
 type Tried = [Bool; counter_count]
 

@@ -1,3 +1,5 @@
+import ./events { all_idle }
+
 test "an event moves over for one that has only one counter" {
   expect extended(all_idle, [:branch_misses, :icache_misses])
     == [:icache_misses, :branch_misses, none, none]

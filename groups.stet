@@ -1,0 +1,85 @@
+// Groups of events, and the check that each can be counted at all.
+
+import ./events { Assignment, Event, all_idle }
+import ./matching
+
+// Events that have to be counted over the same cycles. A pinned group is never rotated out, so its
+// totals are exact, and the other groups share the counters that it leaves.
+pub data Group { events: List<Event>, is_pinned: Bool = false }
+
+// The group at this index of the caller's list could never be counted.
+pub data NeverFits { index: Size, events: List<Event>, reason: Misfit }
+
+pub type Misfit = by_itself | beside_pinned
+
+pub NeverFits is Shown {
+  fn text(self) -> Text {
+    why = match @reason {
+      :by_itself => "there's no way to give each of its events a counter"
+      :beside_pinned => "the pinned groups hold counters that it needs"
+    }
+
+    "group {@index} ({@events.map(event => event.name).join(", ")}) can never fit: {why}"
+  }
+}
+
+// Gives counters to the pinned groups, and checks that every other group can join them.
+pub fn admit(groups: [Group]) -> Assignment fails NeverFits {
+  claim if succeeds {
+    matching.is_legal(result)
+      and holds_pinned(result, groups)
+      and every group in groups { matching.extended(result, group.events) is not none }
+  }
+
+  claim if fails NeverFits(refused) {
+    refused.index < groups.size and every any_way: Assignment {
+      not (matching.is_allowed(any_way)
+        and holds_pinned(any_way, groups)
+        and holds(any_way, groups[refused.index]))
+    }
+  }
+
+  var pinned = all_idle
+  for index, group in groups {
+    invariant matching.is_legal(pinned) and holds_pinned(pinned, groups[..index])
+    invariant is_only_pinned(pinned, groups)
+
+    if group.is_pinned {
+      pinned = matching.extended(pinned, group.events) else fail refusal(index, group)
+    }
+  }
+
+  for index, group in groups {
+    if matching.extended(pinned, group.events) is none { fail refusal(index, group) }
+  }
+
+  pinned
+}
+
+fn refusal(index: Size, group: Group) -> NeverFits {
+  fits_by_itself = matching.extended(all_idle, group.events) is not none
+  NeverFits {
+    index,
+    events: group.events,
+    reason: if fits_by_itself { :beside_pinned } else { :by_itself },
+  }
+}
+
+// Every event of the group has a counter.
+pub spec fn holds(assignment: Assignment, group: Group) -> Bool {
+  every event in group.events { matching.counts(assignment, event) }
+}
+
+pub spec fn holds_pinned(assignment: Assignment, groups: [Group]) -> Bool {
+  every group in groups {
+    if group.is_pinned { holds(assignment, group) }
+  }
+}
+
+spec fn is_only_pinned(assignment: Assignment, groups: [Group]) -> Bool {
+  every event: Event {
+    if matching.counts(assignment, event) {
+      any group in groups { group.is_pinned and group.events.has(event) }
+    }
+  }
+}

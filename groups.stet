@@ -31,13 +31,7 @@ pub fn admit(groups: [Group]) -> Assignment fails NeverFits {
       and every group in groups { matching.extended(result, group.events) is not none }
   }
 
-  claim if fails NeverFits(refused) {
-    refused.index < groups.size and every any_way: Assignment {
-      not (matching.is_allowed(any_way)
-        and holds_pinned(any_way, groups)
-        and holds(any_way, groups[refused.index]))
-    }
-  }
+  claim if fails NeverFits(refused) { can_never_fit(groups, refused.index) }
 
   var pinned = all_idle
   for index, group in groups {
@@ -62,6 +56,13 @@ fn refusal(index: Size, group: Group) -> NeverFits {
     index,
     events: group.events,
     reason: if fits_by_itself { :beside_pinned } else { :by_itself },
+  }
+}
+
+// No way of setting the counters counts this group and the pinned ones.
+pub spec fn can_never_fit(groups: [Group], index: Size) -> Bool {
+  index < groups.size and every way: Assignment {
+    not (matching.is_allowed(way) and holds_pinned(way, groups) and holds(way, groups[index]))
   }
 }
 

@@ -1,0 +1,118 @@
+// Turns what was counted into figures that say how far they can be trusted.
+
+import ./events { Rate }
+
+// How often an event happened in a task's whole run.
+pub type Total = exact(Int) | estimate(Estimate) | unobserved
+
+// `value` supposes that the event kept its observed rate in the cycles that weren't observed. The
+// bounds suppose nothing: the true total is always between them.
+pub data Estimate { value: Int, at_least: Int, at_most: Int }
+
+// One count divided by another from the same cycles. It's `undefined` if the divisor was 0 in the
+// cycles that were observed.
+pub type Ratio = exact(F64) | estimate(F64) | undefined | unobserved
+
+// How many of a task's cycles something was really observed for.
+pub data Coverage { observed_cycles: Int, task_cycles: Int }
+  where 0 <= observed_cycles <= task_cycles
+
+pub fn Coverage.is_complete(self) -> Bool { @observed_cycles == @task_cycles }
+
+// Scales a count from the observed cycles up to the whole run.
+pub fn scaled(counted: Int, coverage: Coverage, max_per_cycle: Rate) -> Total {
+  require 0 <= counted <= max_per_cycle * coverage.observed_cycles
+
+  spec observed = coverage.observed_cycles
+  spec whole = coverage.task_cycles
+
+  claim match result {
+    :exact(total) => observed == whole and total == counted
+    :unobserved => 0 == observed < whole
+    :estimate(estimate) =>
+      0 < observed < whole and 2 * (estimate.value * observed - counted * whole).abs() <= observed
+  }
+
+  // Whatever happened while nobody was looking, neither it nor the estimate is out of bounds.
+  claim if result is :estimate(estimate) {
+    estimate.at_least == counted
+      and estimate.at_most == counted + max_per_cycle * (whole - observed)
+      and estimate.at_least <= estimate.value <= estimate.at_most
+  }
+
+  if coverage.is_complete() { return :exact(counted) }
+  if coverage.observed_cycles == 0 { return :unobserved }
+  missed_cycles = coverage.task_cycles - coverage.observed_cycles
+  missed = counted.mul_div(missed_cycles, coverage.observed_cycles, :half_even)
+    else panic("a task's total has outgrown 63 bits")
+  proof share_is_bounded(missed, counted, missed_cycles, observed, max_per_cycle)
+  :estimate(Estimate {
+    value: counted + missed,
+    at_least: counted,
+    at_most: counted + max_per_cycle * missed_cycles,
+  })
+}
+
+// Divides two counts from the same cycles. They need no scaling, since it would cancel out.
+pub fn divided(dividend: Int, divisor: Int, coverage: Coverage) -> Ratio {
+  spec observed = coverage.observed_cycles
+  spec whole = coverage.task_cycles
+
+  claim match result {
+    :exact(_) => divisor != 0 and observed == whole
+    :estimate(_) => divisor != 0 and 0 < observed < whole
+    :undefined => divisor == 0 and (observed > 0 or whole == 0)
+    :unobserved => 0 == observed < whole
+  }
+
+  if coverage.observed_cycles == 0 and not coverage.is_complete() { return :unobserved }
+  if divisor == 0 { return :undefined }
+  value = F64(dividend) / F64(divisor)
+  if coverage.is_complete() { :exact(value) } else { :estimate(value) }
+}
+
+// An estimate is printed with a ~, so that it can't pass for a count.
+pub Total is Shown {
+  fn text(self) -> Text {
+    match self {
+      :exact(total) => total.with_commas()
+      :estimate(estimate) => "~{estimate.value.with_commas()}"
+      :unobserved => "unobserved"
+    }
+  }
+}
+
+pub Ratio is Shown {
+  fn text(self) -> Text {
+    match self {
+      :exact(value) => value.to_fixed(4)
+      :estimate(value) => "~{value.to_fixed(4)}"
+      :undefined => "undefined"
+      :unobserved => "unobserved"
+    }
+  }
+}
+
+// The share is rounded down, so only a whole run is printed as 100%.
+pub Coverage is Shown {
+  fn text(self) -> Text {
+    tenths = if @is_complete() {
+      1000
+    } else {
+      1000.mul_div(@observed_cycles, @task_cycles, :floor) else never
+    }
+
+    "{@observed_cycles.with_commas()} ({tenths / 10}.{tenths % 10}%)"
+  }
+}
+
+// Rounding can't carry an estimate past what the processor could do.
+proof fn share_is_bounded(share: Int, counted: Int, missed: Int, observed: Int, rate: Int) {
+  require observed > 0, missed >= 0, 0 <= counted <= rate * observed
+  require 2 * (share * observed - counted * missed).abs() <= observed
+
+  claim 0 <= share <= rate * missed
+
+  prove counted * missed <= rate * observed * missed
+  prove (share - rate * missed) * observed < observed
+}

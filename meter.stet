@@ -1,0 +1,66 @@
+// Drives the processor, and extends its narrow counts into wide ones.
+//
+// The counters are never cleared or restored. Each reading is subtracted from the next, so saving
+// costs one read of each counter. That's right as long as no counter gains 2^16 in between, which
+// the alarm sees to.
+
+import ./events { Assignment, Rate, all_idle, counter_count }
+import ./processor { Processor }
+import ./work { Work }
+
+// An assignment, with the most cycles for which its counters can go unread.
+pub type Round { pub readonly assignment: Assignment, pub readonly safe_cycles: Int }
+
+pub fn Round.new(assignment: Assignment) -> Round {
+  var fastest: Rate = 1
+  for selected in assignment {
+    if selected is some(event) { fastest = max(fastest, event.max_per_cycle) }
+  }
+
+  Round { assignment, safe_cycles: Int(u16.max_value()) / fastest }
+}
+
+// What was counted in one round. The four counts have a single number of cycles, which they all
+// cover.
+pub data Tally { cycles: Int = 0, counts: [Int; counter_count] = [0; counter_count] }
+
+pub type Meter {
+  processor: Processor = Processor(),
+  selected: Assignment = all_idle,
+  last_readings: [u16; counter_count] = [0; counter_count],
+}
+
+pub fn Meter.new() -> Meter { Meter {} }
+
+// Runs the work from its cycle `start` with the round on the counters, and adds what they count to
+// the tally. It stops after `limit` cycles, or sooner if the work ends or the counters need
+// reading. Returns the cycle that it reached.
+pub fn Meter.measure(
+  edit self,
+  round: Round,
+  work: Work,
+  start: Int,
+  limit: Int,
+  edit tally: Tally,
+) -> Int {
+  require 0 <= start < work.cycles, limit > 0
+
+  if @selected != round.assignment {
+    @processor.select(round.assignment)
+    @selected = round.assignment
+  }
+
+  @processor.set_alarm(min(limit, round.safe_cycles))
+  started_at = @processor.now()
+  end = @processor.execute(work, start)
+
+  tally.cycles += @processor.now() - started_at
+  for counter in 0..counter_count {
+    reading = @processor.read(counter)
+    gained: u16 = reading -% @last_readings[counter]
+    tally.counts[counter] += gained
+    @last_readings[counter] = reading
+  }
+
+  end
+}

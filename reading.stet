@@ -1,0 +1,61 @@
+// What is known about some events of one task.
+
+import ./account { Account }
+import ./events { Event }
+import ./figures { Coverage, Ratio, Total, divided, scaled }
+import ./meter { Round }
+
+// Counts of events that were all taken over exactly the same cycles.
+pub type Reading { pub readonly coverage: Coverage, pub readonly counts: List<Count> }
+
+// How often an event was really seen, before any scaling.
+pub data Count { event: Event, observed: Int }
+
+// These events are never on the counters together.
+pub data NotMeasured { events: List<Event> }
+
+pub NotMeasured is Shown {
+  fn text(self) -> Text {
+    "not measured together: {@events.map(event => event.name).join(", ")}"
+  }
+}
+
+// The reading wasn't asked to include this event.
+pub data NotInReading { event: Event }
+
+pub NotInReading is Shown {
+  fn text(self) -> Text { "the reading doesn't include {@event.name}" }
+}
+
+pub fn take_reading(account: Account, rounds: [Round], events: [Event]) -> Reading {
+  Reading {
+    coverage: Coverage {
+      observed_cycles: account.observed_cycles(rounds, events),
+      task_cycles: account.cycles(),
+    },
+    counts: events.map(event => Count {
+      event,
+      observed: account.observed_count(rounds, events, event),
+    }),
+  }
+}
+
+// The event's total for the task's whole run.
+pub fn Reading.total(self, event: Event) -> Total fails NotInReading {
+  scaled(@observed(event), @coverage, event.max_per_cycle)
+}
+
+// How often one event happened for each time that the other did.
+pub fn Reading.ratio(self, dividend: Event, divisor: Event) -> Ratio fails NotInReading {
+  divided(@observed(dividend), @observed(divisor), @coverage)
+}
+
+// How often the event happened in a cycle. The clock takes no counter.
+pub fn Reading.per_cycle(self, event: Event) -> Ratio fails NotInReading {
+  divided(@observed(event), @coverage.observed_cycles, @coverage)
+}
+
+fn Reading.observed(self, event: Event) -> Int fails NotInReading {
+  count = @counts.first_where(each => each.event == event) else fail NotInReading { event }
+  count.observed
+}

@@ -1,0 +1,81 @@
+import juggler { Coverage, Estimate, Group, Juggler, NeverFits, NotInReading, NotMeasured, Work }
+
+// The two rotated groups both need counter 3, so they take turns.
+fn three_groups() -> List<Group> {
+  [
+    Group { events: [:instructions], is_pinned: true },
+    Group { events: [:l3_reads, :l3_misses] },
+    Group { events: [:instructions, :useful_prefetches] },
+  ]
+}
+
+fn steady(cycles: Size) -> Work {
+  Work(cycles, [(:instructions, 3 * cycles), (:l3_reads, cycles / 10), (:l3_misses, cycles / 50)])
+}
+
+test "a pinned event is exact across wraps and task switches" {
+  var counters = Juggler(three_groups())
+  busy = counters.add_task()
+  quiet = counters.add_task()
+  for _ in 0..100 {
+    counters.run(busy, Work(123_457, [(:instructions, 493_827)]))
+    counters.run(quiet, Work(999, [(:instructions, 1)]))
+  }
+
+  expect counters.read(busy, [:instructions]).total(:instructions) == :exact(49_382_700)
+  expect counters.read(quiet, [:instructions]).total(:instructions) == :exact(100)
+}
+
+test "a rotated group is scaled, and says how long it was observed" {
+  var counters = Juggler(three_groups(), turn_cycles: 1000)
+  task = counters.add_task()
+  counters.run(task, steady(10_000))
+  cache = counters.read(task, [:l3_reads, :l3_misses])
+  expect counters.round_count() == 2
+  expect cache.coverage == Coverage { observed_cycles: 5000, task_cycles: 10_000 }
+  expect cache.total(:l3_misses) == :estimate(Estimate { value: 200, at_least: 100, at_most: 5100 })
+  expect cache.ratio(:l3_misses, :l3_reads) == :estimate(0.2)
+  expect cache.per_cycle(:l3_reads) == :estimate(0.1)
+  expect counters.read(task, [:instructions]).per_cycle(:instructions) == :exact(3.0)
+}
+
+test "a task that ends in its first turn has some exact figures, and some that are unobserved" {
+  var counters = Juggler(three_groups(), turn_cycles: 1000)
+  task = counters.add_task()
+  counters.run(task, steady(1000))
+  expect counters.read(task, [:l3_misses]).total(:l3_misses) == :exact(20)
+  expect counters.read(task, [:useful_prefetches]).total(:useful_prefetches) == :unobserved
+}
+
+test "a burst while a group is off is missed by its estimate, but not by its bounds" {
+  var counters = Juggler(three_groups(), turn_cycles: 1000)
+  task = counters.add_task()
+  counters.run(task, Work(1000, []))
+  counters.run(task, Work(1000, [(:l3_misses, 1000)]))
+  expect counters.read(task, [:l3_misses]).total(:l3_misses)
+    == :estimate(Estimate { value: 0, at_least: 0, at_most: 1000 })
+}
+
+test "there's no figure for what wasn't measured together" {
+  var counters = Juggler(three_groups())
+  task = counters.add_task()
+  counters.run(task, steady(100_000))
+  expect counters.read(task, [:l3_misses, :useful_prefetches]) fails NotMeasured { .. }
+  expect counters.read(task, [:divides]) fails NotMeasured { .. }
+  expect counters.read(task, [:l3_misses]).ratio(:l3_misses, :instructions) fails NotInReading {
+    event: :instructions,
+  }
+}
+
+test "a group that can never fit is refused at the start" {
+  expect Juggler(
+    three_groups() + [Group { events: [:return_misses, :icache_misses] }]
+  ) fails NeverFits { index: 3, reason: :by_itself, .. }
+}
+
+test "work of no cycles changes nothing" {
+  var counters = Juggler(three_groups())
+  task = counters.add_task()
+  counters.run(task, Work(0, []))
+  expect counters.read(task, [:useful_prefetches]).total(:useful_prefetches) == :exact(0)
+}

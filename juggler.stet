@@ -11,6 +11,7 @@ import ./figures
 import ./groups
 import ./meter { Meter, Round }
 import ./reading
+import ./report
 import ./rounds { has_all, plan }
 import ./work
 
@@ -23,6 +24,7 @@ pub type Group = groups.Group
 pub type Work = work.Work
 pub type TurnCycles = account.TurnCycles
 
+pub type Report = report.Report
 pub type Reading = reading.Reading
 pub type Count = reading.Count
 pub type Coverage = figures.Coverage
@@ -43,6 +45,7 @@ pub const default_turn_cycles: TurnCycles = 10_007
 pub type Task = index of Juggler.accounts
 
 pub type Juggler {
+  groups: List<Group>,
   rounds: List<Round>,
   turn_cycles: TurnCycles,
   meter: Meter = Meter(),
@@ -52,7 +55,7 @@ pub type Juggler {
 // Plans how the groups will share the counters, and refuses one that could never be counted.
 pub fn Juggler.new(wanted: [Group], turn_cycles: TurnCycles = default_turn_cycles) -> Juggler
     fails NeverFits {
-  Juggler { rounds: plan(wanted).map(assignment => Round(assignment)), turn_cycles }
+  Juggler { groups: wanted, rounds: plan(wanted).map(assignment => Round(assignment)), turn_cycles }
 }
 
 // A task has seen every group once it has run for this many turns. If it's 1, nothing is rotated
@@ -77,4 +80,11 @@ pub fn Juggler.read(self, task: Task, wanted: [Event]) -> Reading fails NotMeasu
   }
 
   reading.take_reading(@accounts[task], @rounds, wanted)
+}
+
+// Reads every group for the task.
+pub fn Juggler.report(self, task: Task) -> Report {
+  Report {
+    readings: @groups.map(group => reading.take_reading(@accounts[task], @rounds, group.events)),
+  }
 }

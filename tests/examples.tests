@@ -79,3 +79,17 @@ test "work of no cycles changes nothing" {
   counters.run(task, Work(0, []))
   expect counters.read(task, [:useful_prefetches]).total(:useful_prefetches) == :exact(0)
 }
+
+test "a report marks its estimates, and says how long each figure was observed" {
+  var counters = Juggler(three_groups(), turn_cycles: 1000)
+  task = counters.add_task()
+  counters.run(task, steady(3000))
+  expect "{counters.report(task)}".lines() == [
+    "group  event               total  figure    cycles observed",
+    "    0  instructions        9,000  exact      3,000 (100.0%)",
+    "    1  l3_reads             ~300  estimate    2,000 (66.6%)",
+    "    1  l3_misses             ~60  estimate    2,000 (66.6%)",
+    "    2  instructions       ~9,000  estimate    1,000 (33.3%)",
+    "    2  useful_prefetches      ~0  estimate    1,000 (33.3%)",
+  ]
+}

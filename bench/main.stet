@@ -1,0 +1,81 @@
+// Times task switches, a long run and planning. It panics if an exact total comes out wrong.
+
+import juggler { Event, Group, Juggler, Work }
+import random
+
+// Thirty measurements, of which one is pinned.
+fn thirty() -> List<Group> {
+  Event.all.map(event => Group { events: [event], is_pinned: event == :micro_ops })
+}
+
+fn busy(cycles: Size) -> Work {
+  Work(cycles, Event.all.map(event => (event, Size(event.max_per_cycle * cycles - 1))))
+}
+
+fn time_switches(task_count: Size) {
+  switches = 20_000_000
+  var counters = Juggler(thirty()), rng = random.new(1)
+  tasks = List.filled_by(task_count, _ => counters.add_task())
+  order = List.filled_by(1 << 20, _ => tasks[rng.below(task_count)])
+  work = busy(100)
+
+  start = Clock.monotonic()
+  for at in 0..switches { counters.run(order[at % (1 << 20)], work) }
+  elapsed = Clock.monotonic() - start
+
+  total = tasks.sum(task => exact_micro_ops(counters, task))
+  if total != switches * work.count(:micro_ops) { panic("the switches lost counts") }
+  each_ns = elapsed.float_seconds() * 1e9 / F64(switches)
+  Console.print("a switch among {task_count.with_commas()} tasks: {each_ns.to_fixed(1)} ns")
+}
+
+fn time_long_run() {
+  var counters = Juggler(thirty())
+  task = counters.add_task()
+  work = busy(1_000_000_000_000)
+
+  start = Clock.monotonic()
+  counters.run(task, work)
+  elapsed = Clock.monotonic() - start
+
+  if exact_micro_ops(counters, task) != work.count(:micro_ops) { panic("the wraps lost counts") }
+  Console.print("a run of {work.cycles.with_commas()} cycles: {elapsed}")
+}
+
+fn exact_micro_ops(counters: Juggler, task: juggler.Task) -> Int {
+  :exact(total) =
+    counters.read(task, [:micro_ops]).total(:micro_ops) else panic("a pinned event wasn't exact")
+  total
+}
+
+// Every set of events that fits on the counters, which is the most that anyone could ask for.
+fn every_group() -> List<Group> {
+  var groups: List<Group> = [Group { events: [] }]
+  for event in Event.all {
+    larger = groups.map(group => Group { events: group.events + [event] })
+    groups.append(larger.filter(fits))
+  }
+
+  groups
+}
+
+fn fits(group: Group) -> Bool {
+  _ = Juggler([group]) catch _ { return false }
+  true
+}
+
+fn time_planning(groups: [Group]) {
+  start = Clock.monotonic()
+  rounds = Juggler(groups).round_count()
+  elapsed = Clock.monotonic() - start
+  Console.print(
+    "planning {groups.size.with_commas()} groups in {rounds.with_commas()} rounds: {elapsed}"
+  )
+}
+
+fn main() {
+  for task_count in [2, 1000, 100_000] { time_switches(task_count) }
+  time_long_run()
+  time_planning(thirty())
+  time_planning(every_group())
+}

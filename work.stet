@@ -40,5 +40,9 @@ pub fn Work.count_before(self, event: Event, cycles: Int) -> Int {
   // Most work runs whole, and needs no division.
   if cycles == 0 { return 0 }
   if cycles == @cycles { return @count(event) }
-  @count(event).mul_div(cycles, @cycles, :floor) else never
+
+  // This is count * cycles / @cycles. The product can take 128 bits, and mul_div is slow on those.
+  count = u64(@count(event))
+  (quotient, _) = count.mul_high(u64(cycles)).div_wide(count *% u64(cycles), u64(@cycles))
+  Int(quotient)
 }

@@ -20,3 +20,9 @@ test "the longest work doesn't overflow" {
   work = Work(1 << 56, List.filled(8, (Event.micro_ops, Size(1 << 56))))
   expect work.count_before(:micro_ops, (1 << 56) - 1) == (1 << 59) - 8
 }
+
+test "the count so far is its share of the cycles, rounded down" (a: Size, b: Size, c: Size) {
+  cycles = max(max(a, b), max(c, 1))
+  work = Work(cycles, [(:calls, a)])
+  expect work.count_before(:calls, b) == i128(a) * b / cycles
+}

@@ -4,14 +4,19 @@
 // costs one read of each counter. That's right as long as no counter gains 2^16 in between, which
 // the alarm sees to.
 
-import ./events { Assignment, Rate, all_idle, counter_count }
+import ./events { Assignment, Rate, counter_count }
 import ./processor { Processor }
-import ./work { Work }
+import ./work { Work, keeps_to_rate }
 
 // An assignment, with the most cycles for which its counters can go unread.
 pub type Round { pub readonly assignment: Assignment, pub readonly safe_cycles: Int }
+  claim @safe_cycles > 0 and every selected in @assignment {
+    if selected is some(event) { event.max_per_cycle * @safe_cycles < 1 << 16 }
+  }
 
 pub fn Round.new(assignment: Assignment) -> Round {
+  claim result.assignment == assignment
+
   var fastest: Rate = 1
   for selected in assignment {
     if selected is some(event) { fastest = max(fastest, event.max_per_cycle) }
@@ -26,9 +31,9 @@ pub data Tally { cycles: Int = 0, counts: [Int; counter_count] = [0; counter_cou
 
 pub type Meter {
   processor: Processor = Processor(),
-  selected: Assignment = all_idle,
   last_readings: [u16; counter_count] = [0; counter_count],
 }
+  claim every counter in 0..counter_count { @last_readings[counter] == @processor.read(counter) }
 
 pub fn Meter.new() -> Meter { Meter {} }
 
@@ -45,14 +50,28 @@ pub fn Meter.measure(
 ) -> Int {
   require 0 <= start < work.cycles, limit > 0
 
-  if @selected != round.assignment {
-    @processor.select(round.assignment)
-    @selected = round.assignment
+  claim start < result <= min(work.cycles, start + limit)
+
+  // Every counter is credited with all that happened in the same cycles, wherever it wrapped.
+  claim tally.cycles == (old tally).cycles + result - start
+  claim every counter in 0..counter_count {
+    if round.assignment[counter] is some(event) {
+      tally.counts[counter]
+        == (old tally).counts[counter] + work.share(event, result) - work.share(event, start)
+    }
   }
 
+  if @processor.selected != round.assignment { @processor.select(round.assignment) }
   @processor.set_alarm(min(limit, round.safe_cycles))
   started_at = @processor.now()
   end = @processor.execute(work, start)
+  prove every selected in round.assignment {
+    if selected is some(event) {
+      0 <= work.share(event, end) - work.share(event, start) < 1 << 16
+    }
+  } by {
+    if selected is some(event) { keeps_to_rate(work, event, start, end) }
+  }
 
   tally.cycles += @processor.now() - started_at
   for counter in 0..counter_count {

@@ -1,4 +1,4 @@
-import ./events { Event }
+import ./events { Event, all_idle }
 
 fn measure_all(edit meter: Meter, round: Round, work: Work) -> Tally {
   var tally = Tally {}

@@ -1,11 +1,11 @@
-// The simulated processor. Its fields are private, so the rest of the package sees only what a
-// driver would: four narrow counters that wrap silently, a clock and an alarm.
+// The simulated processor. The rest of the package sees only what a driver would:
+// four narrow counters that wrap silently, a clock and an alarm.
 
 import ./events { Assignment, Counter, all_idle, counter_count }
 import ./work { Work }
 
 pub type Processor {
-  selected: Assignment = all_idle,
+  pub readonly selected: Assignment = all_idle,
   counters: [u16; counter_count] = [0; counter_count],
   clock: Int = 0,
   alarm: Int = 0,
@@ -42,6 +42,17 @@ pub fn Processor.is_alarm_due(self) -> Bool { @clock >= @alarm }
 // it reached.
 pub fn Processor.execute(edit self, work: Work, start: Int) -> Int {
   require 0 <= start <= work.cycles, not @is_alarm_due()
+
+  claim result == min(work.cycles, start + old @alarm - old @clock)
+  claim @clock == old @clock + result - start and @selected == old @selected
+  claim every counter in 0..counter_count {
+    if @selected[counter] is some(event) {
+      @counters[counter]
+        == (
+          (old @counters)[counter] + work.share(event, result) - work.share(event, start)
+        ).floor_mod(1 << 16)
+    }
+  }
 
   end = start + min(work.cycles - start, @alarm - @clock)
   for counter in 0..counter_count {

@@ -37,12 +37,50 @@ pub fn Work.count(self, event: Event) -> Int { @counts[Int(event)] }
 pub fn Work.count_before(self, event: Event, cycles: Int) -> Int {
   require 0 <= cycles <= @cycles
 
+  claim result == @share(event, cycles)
+
   // Most work runs whole, and needs no division.
   if cycles == 0 { return 0 }
   if cycles == @cycles { return @count(event) }
+  fraction_of(@count(event), cycles, @cycles)
+}
 
-  // This is count * cycles / @cycles. The product can take 128 bits, and mul_div is slow on those.
-  count = u64(@count(event))
-  (quotient, _) = count.mul_high(u64(cycles)).div_wide(count *% u64(cycles), u64(@cycles))
+// The product can take 128 bits, and Int.mul_div is slow on those.
+inline fn fraction_of(count: Int, part: Int, whole: Int) -> Int {
+  require count >= 0, 0 <= part < whole
+
+  claim result == count * part / whole
+
+  high = u64(count).mul_high(u64(part))
+  low = u64(count) *% u64(part)
+  prove high * (1 << 64) + low == count * part
+  (quotient, _) = high.div_wide(low, u64(whole))
   Int(quotient)
+}
+
+pub spec fn Work.share(self, event: Event, cycles: Int) -> Int {
+  if @cycles == 0 { 0 } else { @count(event) * cycles / @cycles }
+}
+
+// No part of the work goes faster than the processor can.
+pub proof fn keeps_to_rate(work: Work, event: Event, start: Int, end: Int) {
+  require 0 <= start <= end <= work.cycles
+
+  claim 0
+    <= work.share(event, end) - work.share(event, start)
+    <= event.max_per_cycle * (end - start)
+
+  if work.cycles > 0 {
+    floors_keep_to_rate(work.count(event), work.cycles, event.max_per_cycle, start, end)
+  }
+}
+
+proof fn floors_keep_to_rate(count: Int, cycles: Int, rate: Int, start: Int, end: Int) {
+  require cycles > 0, 0 <= count <= rate * cycles, 0 <= start <= end
+
+  claim 0 <= count * end / cycles - count * start / cycles <= rate * (end - start)
+
+  gained = count * end / cycles - count * start / cycles
+  prove 0 <= count * (end - start) <= rate * cycles * (end - start)
+  prove -cycles < gained * cycles < rate * cycles * (end - start) + cycles
 }

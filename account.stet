@@ -3,7 +3,10 @@
 // Each task rotates by its own cycles. With one rotation for all, a scheduler that kept step with
 // it could show a task the same few rounds forever.
 
+part proofs/account
+
 import ./events { Event }
+import ./matching
 import ./meter { Meter, Round, Tally }
 import ./rounds { has_all }
 import ./work { Work }
@@ -15,8 +18,11 @@ pub type TurnCycles = Int where it >= 1
 // so a task switch touches only one tally.
 pub type Account { tallies: List<Tally>, round: Size = 0, turn_used: Int = 0 }
 
-pub fn Account.new(round_count: Size) -> Account {
-  Account { tallies: List.filled(round_count, Tally {}) }
+pub fn Account.new(rounds: [Round]) -> Account {
+  claim result.is_for(rounds) and result.cycles_run() == 0
+  claim every event: Event { result.counted(rounds, event) == 0 }
+
+  Account { tallies: List.filled(rounds.size, Tally {}) }
 }
 
 // Runs all of the work, and moves on to the next round each time that a turn is used up.
@@ -27,9 +33,36 @@ pub fn Account.run(
   turn_cycles: TurnCycles,
   work: Work,
 ) {
+  require @is_for(rounds)
+
+  claim @is_for(rounds) and @cycles_run() == (old self).cycles_run() + work.cycles
+  claim every event: Event {
+    if is_always_on(rounds, event) {
+      @counted(rounds, event) == (old self).counted(rounds, event) + work.count(event)
+    }
+  }
+
   var done = 0
   while done < work.cycles {
+    invariant 0 <= done <= work.cycles and @is_for(rounds)
+    invariant @cycles_run() == (old self).cycles_run() + done
+    invariant every event: Event {
+      if is_always_on(rounds, event) {
+        @counted(rounds, event) == (old self).counted(rounds, event) + work.share(event, done)
+      }
+    }
+
+    spec before = @tallies
     end = meter.measure(rounds[@round], work, done, turn_cycles - @turn_used, edit @tallies[@round])
+    prove every event: Event {
+      if is_always_on(rounds, event) {
+        counted_in(@tallies, rounds, event)
+          == counted_in(before, rounds, event) + work.share(event, end) - work.share(event, done)
+      }
+    } by {
+      one_tally_changed(before, @tallies, rounds, event, @round)
+    }
+
     @turn_used += end - done
     done = end
     if @turn_used == turn_cycles {
@@ -40,12 +73,24 @@ pub fn Account.run(
 }
 
 // All the cycles that the task has run.
-pub fn Account.cycles(self) -> Int { @tallies.sum(tally => tally.cycles) }
+pub fn Account.cycles(self) -> Int {
+  claim result == @cycles_run()
+
+  @tallies.sum(tally => tally.cycles)
+}
 
 // The cycles in which all of the events were on the counters.
 pub fn Account.observed_cycles(self, rounds: [Round], events: [Event]) -> Int {
+  require @is_for(rounds)
+
+  claim if (every event in events { is_always_on(rounds, event) }) { result == @cycles_run() }
+
   var cycles = 0
   for index, round in rounds {
+    invariant if (every event in events { is_always_on(rounds, event) }) {
+      cycles == @tallies[..index].sum(tally => tally.cycles)
+    }
+
     if has_all(round.assignment, events) { cycles += @tallies[index].cycles }
   }
 
@@ -54,14 +99,35 @@ pub fn Account.observed_cycles(self, rounds: [Round], events: [Event]) -> Int {
 
 // How often one of the events happened in those cycles.
 pub fn Account.observed_count(self, rounds: [Round], events: [Event], event: Event) -> Int {
-  require events.has(event)
+  require @is_for(rounds), events.has(event)
+
+  claim if (every each in events { is_always_on(rounds, each) }) {
+    result == @counted(rounds, event)
+  }
 
   var count = 0
   for index, round in rounds {
+    invariant if (every each in events { is_always_on(rounds, each) }) {
+      count == range_list(0, index).sum(at => count_at(@tallies, rounds, event, at))
+    }
+
     if has_all(round.assignment, events) and round.assignment.find(event) is some(counter) {
       count += @tallies[index].counts[counter]
     }
   }
 
   count
+}
+
+pub fn Account.is_for(self, rounds: [Round]) -> Bool { @tallies.size == rounds.size }
+
+pub spec fn is_always_on(rounds: [Round], event: Event) -> Bool {
+  every round in rounds { matching.counts(round.assignment, event) }
+}
+
+pub spec fn Account.cycles_run(self) -> Int { @tallies.sum(tally => tally.cycles) }
+
+// All that has been counted of the event, in any round.
+pub spec fn Account.counted(self, rounds: [Round], event: Event) -> Int {
+  counted_in(@tallies, rounds, event)
 }

@@ -63,7 +63,7 @@ pub fn Juggler.new(wanted: [Group], turn_cycles: TurnCycles = default_turn_cycle
 pub fn Juggler.round_count(self) -> Size { @rounds.size }
 
 pub fn Juggler.add_task(edit self) -> Task {
-  @accounts.push(Account(@rounds.size))
+  @accounts.push(Account(@rounds))
   Task.at(@accounts, @accounts.size - 1)
 }
 

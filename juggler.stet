@@ -5,10 +5,11 @@
 
 pub module
 
-import ./account { Account }
+import ./account { Account, is_always_on }
 import ./events
 import ./figures
 import ./groups
+import ./matching
 import ./meter { Meter, Round }
 import ./reading
 import ./report
@@ -51,10 +52,24 @@ pub type Juggler {
   meter: Meter = Meter(),
   accounts: List<Account> = [],
 }
+  claim every each in @accounts { each.is_for(@rounds) }
 
 // Plans how the groups will share the counters, and refuses one that could never be counted.
 pub fn Juggler.new(wanted: [Group], turn_cycles: TurnCycles = default_turn_cycles) -> Juggler
     fails NeverFits {
+  claim if fails NeverFits(refused) { groups.can_never_fit(wanted, refused.index) }
+  claim if succeeds {
+    result.task_count() == 0 and every group in wanted { result.can_read(group.events) }
+  }
+
+  claim if succeeds {
+    every group in wanted {
+      if group.is_pinned {
+        every event in group.events { result.always_counts(event) }
+      }
+    }
+  }
+
   Juggler { groups: wanted, rounds: plan(wanted).map(assignment => Round(assignment)), turn_cycles }
 }
 
@@ -63,18 +78,44 @@ pub fn Juggler.new(wanted: [Group], turn_cycles: TurnCycles = default_turn_cycle
 pub fn Juggler.round_count(self) -> Size { @rounds.size }
 
 pub fn Juggler.add_task(edit self) -> Task {
+  claim Int(result) == (old self).task_count() and @task_count() == Int(result) + 1
+  claim @cycles_run(result) == 0 and every event: Event { @counted(result, event) == 0 }
+  claim identical(self, Juggler { ..old self, accounts: old @accounts + [@accounts[result]] })
+
   @accounts.push(Account(@rounds))
   Task.at(@accounts, @accounts.size - 1)
 }
 
 // Switches to the task, runs the work on the processor, and saves the task's counts.
 pub fn Juggler.run(edit self, task: Task, piece: Work) {
+  require Int(task) < @accounts.size
+
+  claim @cycles_run(task) == (old self).cycles_run(task) + piece.cycles
+  claim every event: Event {
+    if @always_counts(event) {
+      @counted(task, event) == (old self).counted(task, event) + piece.count(event)
+    }
+  }
+
+  // No other task is charged for any of it.
+  claim identical(@rounds, old @rounds) and @task_count() == (old self).task_count()
+  claim every other in 0..@accounts.size {
+    other == Int(task) or identical(@accounts[other], (old @accounts)[other])
+  }
+
   @accounts[task].run(edit @meter, @rounds, @turn_cycles, piece)
 }
 
 // Reads the task's counts so far, over the cycles in which all of these events were on the
 // counters. A group's events, or some of them, can always be read.
 pub fn Juggler.read(self, task: Task, wanted: [Event]) -> Reading fails NotMeasured {
+  require Int(task) < @accounts.size
+
+  claim succeeds == @can_read(wanted)
+  claim if succeeds {
+    reading.is_taken_from(result, @accounts[task], @rounds, wanted)
+  }
+
   if not @rounds.any(round => has_all(round.assignment, wanted)) {
     fail NotMeasured { events: wanted }
   }
@@ -87,4 +128,24 @@ pub fn Juggler.report(self, task: Task) -> Report {
   Report {
     readings: @groups.map(group => reading.take_reading(@accounts[task], @rounds, group.events)),
   }
+}
+
+// The claims above are written in these terms.
+
+pub spec fn Juggler.task_count(self) -> Int { @accounts.size }
+
+pub spec fn Juggler.can_read(self, wanted: [Event]) -> Bool {
+  any round in @rounds {
+    every event in wanted { matching.counts(round.assignment, event) }
+  }
+}
+
+pub spec fn Juggler.always_counts(self, event: Event) -> Bool { is_always_on(@rounds, event) }
+
+pub spec fn Juggler.cycles_run(self, task: Task) -> Int {
+  if Int(task) < @accounts.size { @accounts[task].cycles_run() } else { 0 }
+}
+
+pub spec fn Juggler.counted(self, task: Task, event: Event) -> Int {
+  if Int(task) < @accounts.size { @accounts[task].counted(@rounds, event) } else { 0 }
 }

@@ -1,6 +1,6 @@
 // What is known about some events of one task.
 
-import ./account { Account }
+import ./account { Account, is_always_on }
 import ./events { Event }
 import ./figures { Coverage, Ratio, Total, divided, scaled }
 import ./meter { Round }
@@ -28,6 +28,8 @@ pub NotInReading is Shown {
 }
 
 pub fn take_reading(account: Account, rounds: [Round], events: [Event]) -> Reading {
+  claim is_taken_from(result, account, rounds, events)
+
   Reading {
     coverage: Coverage {
       observed_cycles: account.observed_cycles(rounds, events),
@@ -58,4 +60,20 @@ pub fn Reading.per_cycle(self, event: Event) -> Ratio fails NotInReading {
 fn Reading.observed(self, event: Event) -> Int fails NotInReading {
   count = @counts.first_where(each => each.event == event) else fail NotInReading { event }
   count.observed
+}
+
+// It has the events that were asked for, and misses nothing if they were always on the counters.
+pub spec fn is_taken_from(
+  reading: Reading,
+  account: Account,
+  rounds: [Round],
+  events: [Event],
+) -> Bool {
+  reading.coverage.task_cycles == account.cycles_run()
+    and reading.counts.size == events.size
+    and (every at, event in events { reading.counts[at].event == event })
+    and if (every event in events { is_always_on(rounds, event) }) {
+      reading.coverage.observed_cycles == account.cycles_run()
+        and every count in reading.counts { count.observed == account.counted(rounds, count.event) }
+    }
 }

@@ -18,8 +18,13 @@ pub TooFrequent is Shown {
 
 // An event that's left out doesn't happen, and one that's listed twice has its counts added.
 pub fn Work.new(cycles: Size, counts: [(Event, Size)]) -> Work fails TooFrequent {
+  claim if succeeds {
+    result.cycles == cycles and every event: Event { result.count(event) == listed(counts, event) }
+  }
+
   var totals = [0; event_count]
-  for (event, count) in counts {
+  for at, (event, count) in counts {
+    invariant every each: Event { totals[Int(each)] == listed(counts[..at], each) }
     invariant every each: Event { 0 <= totals[Int(each)] <= each.max_per_cycle * cycles }
 
     // A faster event could wrap its counter twice between two readings, and nothing would show it.
@@ -56,6 +61,10 @@ inline fn fraction_of(count: Int, part: Int, whole: Int) -> Int {
   prove high * (1 << 64) + low == count * part
   (quotient, _) = high.div_wide(low, u64(whole))
   Int(quotient)
+}
+
+spec fn listed(counts: [(Event, Size)], event: Event) -> Int {
+  counts.sum(((each, count)) => if each == event { count } else { 0 })
 }
 
 pub spec fn Work.share(self, event: Event, cycles: Int) -> Int {

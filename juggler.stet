@@ -97,6 +97,9 @@ pub fn Juggler.run(edit self, task: Task, piece: Work) {
     }
   }
 
+  claim never allocates
+  claim terminates
+
   // No other task is charged for any of it.
   claim identical(@rounds, old @rounds) and @task_count() == (old self).task_count()
   claim every other in 0..@accounts.size {

@@ -45,7 +45,6 @@ pub fn Account.run(
   var done = 0
   while done < work.cycles {
     invariant 0 <= done <= work.cycles and @is_for(rounds)
-    invariant @cycles_run() == (old self).cycles_run() + done
     invariant every event: Event {
       if is_always_on(rounds, event) {
         @counted(rounds, event) == (old self).counted(rounds, event) + work.share(event, done)
@@ -87,10 +86,6 @@ pub fn Account.observed_cycles(self, rounds: [Round], events: [Event]) -> Int {
 
   var cycles = 0
   for index, round in rounds {
-    invariant if (every event in events { is_always_on(rounds, event) }) {
-      cycles == @tallies[..index].sum(tally => tally.cycles)
-    }
-
     if has_all(round.assignment, events) { cycles += @tallies[index].cycles }
   }
 

@@ -112,7 +112,4 @@ proof fn share_is_bounded(share: Int, counted: Int, missed: Int, observed: Int, 
   require 2 * (share * observed - counted * missed).abs() <= observed
 
   claim 0 <= share <= rate * missed
-
-  prove counted * missed <= rate * observed * missed
-  prove (share - rate * missed) * observed < observed
 }

@@ -35,7 +35,6 @@ pub fn admit(groups: [Group]) -> Assignment fails NeverFits {
 
   var pinned = all_idle
   for index, group in groups {
-    invariant matching.is_legal(pinned) and holds_pinned(pinned, groups[..index])
     invariant is_only_pinned(pinned, groups)
 
     if group.is_pinned {

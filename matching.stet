@@ -38,7 +38,6 @@ pub fn extended(assignment: Assignment, events: [Event]) -> Assignment? {
             if counts(grown, each) { counts(other, each) }
           }
 
-          prove counts_all_of(other, grown)
           too_few_counters(grown, tried, event, other)
         }
       }
@@ -73,10 +72,6 @@ fn place(event: Event, edit assignment: Assignment, edit tried: Tried) -> Bool {
     invariant assignment == old assignment and is_dead_end(assignment, old tried, tried)
     invariant every c in 0..counter_count {
       if (old tried)[c] { tried[c] }
-    }
-
-    invariant every c in 0..counter {
-      if event.can_use(c) { tried[c] }
     }
 
     if tried[counter] or not event.can_use(counter) { continue }

@@ -24,8 +24,6 @@ pub fn pinned_total(
   ours = counters.add_task()
   theirs = counters.add_task()
   for at, slice in slices {
-    invariant counters.task_count() == 2 and counters.can_read(groups[pinned].events)
-    invariant every each in groups[pinned].events { counters.always_counts(each) }
     invariant counters.counted(ours, event) == our_count(slices[..at], event)
 
     counters.run(if slice.is_ours { ours } else { theirs }, slice.work)

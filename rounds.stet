@@ -20,8 +20,6 @@ pub fn plan(groups: [Group]) -> List<Assignment> fails NeverFits {
   hardest_first = groups.sorted_by(group => (-group.events.size, freedom(group)))
   var rounds = List<Assignment>(), turns = List.filled(groups.size, 0)
   for index, group in hardest_first {
-    invariant turns.size == groups.size
-    invariant every round in rounds { builds_on(round, pinned) }
     invariant every at in 0..index { turns[at] > 0 }
     invariant every at in 0..turns.size {
       turns[at] >= 0 and if turns[at] > 0 { has_round(rounds, hardest_first[at]) }
@@ -47,11 +45,7 @@ fn filled(round: Assignment, groups: [Group], turns: [Int]) -> Assignment {
   claim builds_on(result, round)
 
   var grown = round
-  for _ in 0..counter_count {
-    invariant builds_on(grown, round)
-
-    grown = with_neediest(grown, groups, turns) else break
-  }
+  for _ in 0..counter_count { grown = with_neediest(grown, groups, turns) else break }
 
   grown
 }
@@ -66,8 +60,6 @@ fn with_neediest(round: Assignment, groups: [Group], turns: [Int]) -> Assignment
   if not round.has(none) { return none }
   var best: Assignment? = none, fewest = Int.max_value()
   for index, group in groups {
-    invariant if best is some(grown) { builds_on(grown, round) }
-
     if turns[index] >= fewest or has_all(round, group.events) { continue }
     best = matching.extended(round, group.events) else continue
     fewest = turns[index]

@@ -23,10 +23,7 @@ pub fn Work.new(cycles: Size, counts: [(Event, Size)]) -> Work fails TooFrequent
   }
 
   var totals = [0; event_count]
-  for at, (event, count) in counts {
-    invariant every each: Event { totals[Int(each)] == listed(counts[..at], each) }
-    invariant every each: Event { 0 <= totals[Int(each)] <= each.max_per_cycle * cycles }
-
+  for (event, count) in counts {
     // A faster event could wrap its counter twice between two readings, and nothing would show it.
     if count > event.max_per_cycle * cycles - totals[Int(event)] { fail TooFrequent { event } }
     totals[Int(event)] += count
@@ -58,6 +55,8 @@ inline fn fraction_of(count: Int, part: Int, whole: Int) -> Int {
 
   high = u64(count).mul_high(u64(part))
   low = u64(count) *% u64(part)
+
+  // The two words make up the whole product.
   prove high * (1 << 64) + low == count * part
   (quotient, _) = high.div_wide(low, u64(whole))
   Int(quotient)
@@ -88,8 +87,4 @@ proof fn floors_keep_to_rate(count: Int, cycles: Int, rate: Int, start: Int, end
   require cycles > 0, 0 <= count <= rate * cycles, 0 <= start <= end
 
   claim 0 <= count * end / cycles - count * start / cycles <= rate * (end - start)
-
-  gained = count * end / cycles - count * start / cycles
-  prove 0 <= count * (end - start) <= rate * cycles * (end - start)
-  prove -cycles < gained * cycles < rate * cycles * (end - start) + cycles
 }

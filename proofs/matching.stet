@@ -51,6 +51,8 @@ proof fn too_few_counters(held: Assignment, tried: Tried, event: Event, other: A
     b = position(other, held[1])
     c = position(other, held[2])
     d = position(other, held[3])
+
+    // The event and each tried counter's holder would need a tried counter of their own.
     prove tried[p] and other[p] == event
     prove if tried[0] { tried[a] and other[a] == held[0] and a != p }
     prove if tried[1] { tried[b] and other[b] == held[1] and b != p }

@@ -18,6 +18,10 @@ pub TooFrequent is Shown {
 
 // An event that's left out doesn't happen, and one that's listed twice has its counts added.
 pub fn Work.new(cycles: Size, counts: [(Event, Size)]) -> Work fails TooFrequent {
+  claim if fails TooFrequent(refused) {
+    listed(counts, refused.event) > refused.event.max_per_cycle * cycles
+  }
+
   claim if succeeds {
     result.cycles == cycles and every event: Event { result.count(event) == listed(counts, event) }
   }

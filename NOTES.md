@@ -22,3 +22,15 @@
 5. No task is charged for another task's events or cycles.
 6. No group is starved: a task that runs for one turn of each round has seen every group, however
    the task switches fall.
+
+## Other rules
+- Each task goes through the rounds by its own cycles, from the first round, and resumes its turn
+  where it left off.
+- Spare counters in a round go to the groups that have had the fewest turns, so some groups are
+  observed for longer than others.
+- An event that's named twice in a group takes one counter. One that's listed twice in a piece of
+  work has its counts added.
+- An empty group, an empty list of groups and work of no cycles are all accepted. A task that hasn't
+  run has exact totals of 0.
+- A refusal names one group, by its index from 0. Pinned groups are checked first, in order.
+- A printed share of cycles is rounded down, so only a whole run shows as 100.0%.

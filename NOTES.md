@@ -10,7 +10,8 @@
   pinned ones could never be counted, so it's refused too.
 - **What if an event is in two groups?** They share one counter when both are on. Each group's
   figures still cover only the cycles in which that whole group was on, so two groups may give
-  different estimates of one event.
+  different estimates of one event. That's so even if the event itself was on for the whole run. Its
+  exact total is then in a reading of that event alone, and on a line of its own in the report.
 
 ## Rules that must always hold
 1. The events of one group are counted over exactly the same cycles.

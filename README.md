@@ -51,7 +51,7 @@ it with `stet build demo/main.stet -o tmp/demo`, and run `tmp/demo`.
 | `add_task()` | Returns a new task, which is only good for this Juggler. |
 | `run(task, work)` | Switches to the task, runs the work and saves the counts. |
 | `read(task, events)` | Returns a `Reading` of the task so far, over the cycles in which all of those events were on. It fails with `NotMeasured` if they never share a round, so put related events in one group. |
-| `report(task)` | Returns a `Reading` for each group. It prints as a table. |
+| `report(task)` | Returns a `Reading` for each group, and prints as a table. If rotated groups keep an event on for the whole run between them, its exact total is added, under the group `any`. |
 | `round_count()` | A task has seen every group after this many turns. |
 
 A `Reading` has the `coverage` (cycles observed, and cycles run), the unscaled `counts`, and these:

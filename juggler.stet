@@ -17,9 +17,7 @@ import ./rounds { has_all, plan }
 import ./work
 
 pub type Counter = events.Counter
-
 pub type Rate = events.Rate
-
 pub type Event = events.Event
 pub type Group = groups.Group
 pub type Work = work.Work
@@ -128,9 +126,7 @@ pub fn Juggler.read(self, task: Task, wanted: [Event]) -> Reading fails NotMeasu
 
 // Reads every group for the task.
 pub fn Juggler.report(self, task: Task) -> Report {
-  Report {
-    readings: @groups.map(group => reading.take_reading(@accounts[task], @rounds, group.events)),
-  }
+  report.take_report(@accounts[task], @rounds, @groups)
 }
 
 // The claims above are written in these terms.

@@ -93,3 +93,25 @@ test "a report marks its estimates, and says how long each figure was observed" 
     "    2  useful_prefetches      ~0  estimate    1,000 (33.3%)",
   ]
 }
+
+test "an event that rotated groups keep on between them is reported exactly" {
+  var counters = Juggler(
+    [
+      Group { events: [:instructions, :l3_misses] },
+      Group { events: [:instructions, :useful_prefetches] },
+    ],
+    turn_cycles: 1000,
+  )
+
+  task = counters.add_task()
+  counters.run(task, Work(1000, [(:instructions, 100)]))
+  counters.run(task, Work(1000, [(:instructions, 300)]))
+  expect "{counters.report(task)}".lines() == [
+    "group  event              total  figure    cycles observed",
+    "    0  instructions        ~200  estimate    1,000 (50.0%)",
+    "    0  l3_misses             ~0  estimate    1,000 (50.0%)",
+    "    1  instructions        ~600  estimate    1,000 (50.0%)",
+    "    1  useful_prefetches     ~0  estimate    1,000 (50.0%)",
+    "  any  instructions         400  exact      2,000 (100.0%)",
+  ]
+}

@@ -12,6 +12,9 @@
   figures still cover only the cycles in which that whole group was on, so two groups may give
   different estimates of one event. That's so even if the event itself was on for the whole run. Its
   exact total is then in a reading of that event alone, and on a line of its own in the report.
+- **What if a task is given to the wrong Juggler?** That's a caller's mistake, so the call panics
+  before it changes anything. Two Jugglers can be equal in every way, so each task gets a random
+  stamp. The price is that a program has to grant the package `Random`.
 
 ## Rules that must always hold
 1. The events of one group are counted over exactly the same cycles.
@@ -27,6 +30,8 @@
 ## Other rules
 - Each task goes through the rounds by its own cycles, from the first round, and resumes its turn
   where it left off.
+- A copy of a Juggler has the tasks from before the copy, with counts of its own from then on. A
+  task that's added to either one afterward is no good for the other.
 - Spare counters in a round go to the groups that have had the fewest turns, so some groups are
   observed for longer than others.
 - An event that's named twice in a group takes one counter. One that's listed twice in a piece of

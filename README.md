@@ -5,7 +5,8 @@ extends the wrapping counts and saves them at each task switch. Every figure say
 really observed, and whether it's an estimate.
 
 ## Use it
-Add it to your project with `stet add PATH_TO_THIS_FOLDER perf/juggler`.
+Add it to your project with `stet add PATH_TO_THIS_FOLDER perf/juggler`. Then put `may use Random`
+below its entry in your package.stet, since each task gets a random stamp.
 
 ```stet
 import perf/juggler { Group, Juggler, Work }
@@ -49,6 +50,7 @@ it with `stet build demo/main.stet -o tmp/demo`, and run `tmp/demo`.
 | `Juggler(groups, turn_cycles)` | Packs the groups into *rounds*, which take turns on the counters. A turn is 10,007 cycles unless you say otherwise. It fails with `NeverFits` if a group can't fit, by itself or beside the pinned groups, which are in every round. |
 | `Work(cycles, counts)` | Describes a stretch of execution, with its events spread evenly. It fails with `TooFrequent` if the processor couldn't go that fast. |
 | `add_task()` | Returns a new task, which is only good for this Juggler. |
+| `has_task(task)` | Says whether a task is this Juggler's. `run`, `read` and `report` panic if it isn't. |
 | `run(task, work)` | Switches to the task, runs the work and saves the counts. |
 | `read(task, events)` | Returns a `Reading` of the task so far, over the cycles in which all of those events were on. It fails with `NotMeasured` if they never share a round, so put related events in one group. |
 | `report(task)` | Returns a `Reading` for each group, and prints as a table. If rotated groups keep an event on for the whole run between them, its exact total is added, under the group `any`. |
@@ -94,7 +96,7 @@ A task takes 40 bytes for each round, and keeps them as long as the Juggler live
   whole number, and lies within its bounds.
 
 These cover calls that return. Overflow of the 64-bit totals is checked at run time, and would take
-at least 2^60 cycles. A task that the Juggler has no record of is also caught at run time.
+at least 2^60 cycles. A task from another Juggler is also caught at run time.
 
 ## What's only tested
 - Adding up a rotated group's rounds: that its events cover the same cycles, that its coverage is

@@ -16,13 +16,18 @@ pub type TurnCycles = Int where it >= 1
 
 // There's a tally for each round. Nothing is added up by event or by group until it's asked for,
 // so a task switch touches only one tally.
-pub type Account { tallies: List<Tally>, round: Size = 0, turn_used: Int = 0 }
+pub type Account {
+  pub readonly stamp: Int,
+  tallies: List<Tally>,
+  round: Size = 0,
+  turn_used: Int = 0,
+}
 
-pub fn Account.new(rounds: [Round]) -> Account {
-  claim result.is_for(rounds) and result.cycles_run() == 0
+pub fn Account.new(rounds: [Round], stamp: Int) -> Account {
+  claim result.stamp == stamp and result.is_for(rounds) and result.cycles_run() == 0
   claim every event: Event { result.counted(rounds, event) == 0 }
 
-  Account { tallies: List.filled(rounds.size, Tally {}) }
+  Account { stamp, tallies: List.filled(rounds.size, Tally {}) }
 }
 
 // Runs all of the work, and moves on to the next round each time that a turn is used up.

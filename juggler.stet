@@ -40,8 +40,13 @@ pub type NotInReading = reading.NotInReading
 // A prime, so that work with a round number for its period doesn't keep step with the turns.
 pub const default_turn_cycles: TurnCycles = 10_007
 
-// Use a Task only with the Juggler that it came from.
-pub type Task = index of Juggler.accounts
+// A Task is only good for the Juggler that it came from, and `index` says which of its tasks it is.
+// Another Juggler may be equal to that one in every way, so only a random stamp can tell their
+// tasks apart. Each task has its own, since a Juggler can be copied, and both copies given more
+// tasks.
+pub type Task { pub readonly index: Size, stamp: Int }
+
+Task is Ordered
 
 pub type Juggler {
   groups: List<Group>,
@@ -75,18 +80,25 @@ pub fn Juggler.new(wanted: [Group], turn_cycles: TurnCycles = default_turn_cycle
 // and every figure is exact.
 pub fn Juggler.round_count(self) -> Size { @rounds.size }
 
-pub fn Juggler.add_task(edit self) -> Task {
-  claim Int(result) == (old self).task_count() and @task_count() == Int(result) + 1
+pub fn Juggler.add_task(edit self) -> Task uses Random {
+  claim @has_task(result) and not (old self).has_task(result)
+  claim result.index == (old self).task_count() and @task_count() == result.index + 1
   claim @cycles_run(result) == 0 and every event: Event { @counted(result, event) == 0 }
-  claim identical(self, Juggler { ..old self, accounts: old @accounts + [@accounts[result]] })
+  claim identical(self, Juggler { ..old self, accounts: old @accounts + [@accounts[result.index]] })
 
-  @accounts.push(Account(@rounds))
-  Task.at(@accounts, @accounts.size - 1)
+  task = Task { index: @accounts.size, stamp: Random.below(Int.max_value()) }
+  @accounts.push(Account(@rounds, task.stamp))
+  task
+}
+
+// Whether the task is one of this Juggler's. The calls that take a task panic if it isn't.
+pub fn Juggler.has_task(self, task: Task) -> Bool {
+  task.index < @accounts.size and @accounts[task.index].stamp == task.stamp
 }
 
 // Switches to the task, runs the work on the processor, and saves the task's counts.
 pub fn Juggler.run(edit self, task: Task, piece: Work) {
-  require Int(task) < @accounts.size
+  require @has_task(task)
 
   claim @cycles_run(task) == (old self).cycles_run(task) + piece.cycles
   claim every event: Event {
@@ -98,35 +110,38 @@ pub fn Juggler.run(edit self, task: Task, piece: Work) {
   claim never allocates
   claim terminates
 
-  // No other task is charged for any of it.
+  // Every task is still good, and no other is charged for any of it.
+  claim every each: Task { @has_task(each) == (old self).has_task(each) }
   claim identical(@rounds, old @rounds) and @task_count() == (old self).task_count()
   claim every other in 0..@accounts.size {
-    other == Int(task) or identical(@accounts[other], (old @accounts)[other])
+    other == task.index or identical(@accounts[other], (old @accounts)[other])
   }
 
-  @accounts[task].run(edit @meter, @rounds, @turn_cycles, piece)
+  @accounts[task.index].run(edit @meter, @rounds, @turn_cycles, piece)
 }
 
 // Reads the task's counts so far, over the cycles in which all of these events were on the
 // counters. A group's events, or some of them, can always be read.
 pub fn Juggler.read(self, task: Task, wanted: [Event]) -> Reading fails NotMeasured {
-  require Int(task) < @accounts.size
+  require @has_task(task)
 
   claim succeeds == @can_read(wanted)
   claim if succeeds {
-    reading.is_taken_from(result, @accounts[task], @rounds, wanted)
+    reading.is_taken_from(result, @accounts[task.index], @rounds, wanted)
   }
 
   if not @rounds.any(round => has_all(round.assignment, wanted)) {
     fail NotMeasured { events: wanted }
   }
 
-  reading.take_reading(@accounts[task], @rounds, wanted)
+  reading.take_reading(@accounts[task.index], @rounds, wanted)
 }
 
 // Reads every group for the task.
 pub fn Juggler.report(self, task: Task) -> Report {
-  report.take_report(@accounts[task], @rounds, @groups)
+  require @has_task(task)
+
+  report.take_report(@accounts[task.index], @rounds, @groups)
 }
 
 // The claims above are written in these terms.
@@ -142,9 +157,9 @@ pub spec fn Juggler.can_read(self, wanted: [Event]) -> Bool {
 pub spec fn Juggler.always_counts(self, event: Event) -> Bool { is_always_on(@rounds, event) }
 
 pub spec fn Juggler.cycles_run(self, task: Task) -> Int {
-  if Int(task) < @accounts.size { @accounts[task].cycles_run() } else { 0 }
+  if task.index < @accounts.size { @accounts[task.index].cycles_run() } else { 0 }
 }
 
 pub spec fn Juggler.counted(self, task: Task, event: Event) -> Int {
-  if Int(task) < @accounts.size { @accounts[task].counted(@rounds, event) } else { 0 }
+  if task.index < @accounts.size { @accounts[task.index].counted(@rounds, event) } else { 0 }
 }

@@ -88,10 +88,11 @@ test "every group gets a turn in each lap of the rounds" (seed: u64) {
 test "a task's readings are the same as if it had run alone" (seed: u64) {
   session = random_session(seed)
   (crowded, tasks) = play(session)
-  (alone, _) = play(Session { ..session, slices: session.slices.filter(slice => slice.task == 0) })
+  (alone, own_tasks) =
+    play(Session { ..session, slices: session.slices.filter(slice => slice.task == 0) })
   for group in session.groups {
     together = crowded.read(tasks[0], group.events)
-    apart = alone.read(tasks[0], group.events)
+    apart = alone.read(own_tasks[0], group.events)
     expect together.coverage == apart.coverage and together.counts == apart.counts
   }
 }

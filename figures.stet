@@ -23,29 +23,14 @@ pub fn Coverage.is_complete(self) -> Bool { @observed_cycles == @task_cycles }
 pub fn scaled(counted: Int, coverage: Coverage, max_per_cycle: Rate) -> Total {
   require 0 <= counted <= max_per_cycle * coverage.observed_cycles
 
-  spec observed = coverage.observed_cycles
-  spec whole = coverage.task_cycles
-
-  claim match result {
-    :exact(total) => observed == whole and total == counted
-    :unobserved => 0 == observed < whole
-    :estimate(estimate) =>
-      0 < observed < whole and 2 * (estimate.value * observed - counted * whole).abs() <= observed
-  }
-
-  // Whatever happened while nobody was looking, neither it nor the estimate is out of bounds.
-  claim if result is :estimate(estimate) {
-    estimate.at_least == counted
-      and estimate.at_most == counted + max_per_cycle * (whole - observed)
-      and estimate.at_least <= estimate.value <= estimate.at_most
-  }
+  claim is_scaled_from(result, counted, coverage, max_per_cycle)
 
   if coverage.is_complete() { return :exact(counted) }
   if coverage.observed_cycles == 0 { return :unobserved }
   missed_cycles = coverage.task_cycles - coverage.observed_cycles
   missed = counted.mul_div(missed_cycles, coverage.observed_cycles, :half_even)
     else panic("a task's total has outgrown 63 bits")
-  proof share_is_bounded(missed, counted, missed_cycles, observed, max_per_cycle)
+  proof share_is_bounded(missed, counted, missed_cycles, coverage.observed_cycles, max_per_cycle)
   :estimate(Estimate {
     value: counted + missed,
     at_least: counted,
@@ -55,15 +40,7 @@ pub fn scaled(counted: Int, coverage: Coverage, max_per_cycle: Rate) -> Total {
 
 // Divides two counts from the same cycles. They need no scaling, since it would cancel out.
 pub fn divided(dividend: Int, divisor: Int, coverage: Coverage) -> Ratio {
-  spec observed = coverage.observed_cycles
-  spec whole = coverage.task_cycles
-
-  claim match result {
-    :exact(_) => divisor != 0 and observed == whole
-    :estimate(_) => divisor != 0 and 0 < observed < whole
-    :undefined => divisor == 0 and (observed > 0 or whole == 0)
-    :unobserved => 0 == observed < whole
-  }
+  claim is_quotient(result, dividend, divisor, coverage)
 
   if coverage.observed_cycles == 0 and not coverage.is_complete() { return :unobserved }
   if divisor == 0 { return :undefined }
@@ -104,6 +81,39 @@ pub Coverage is Shown {
 
     "{@observed_cycles.with_commas()} ({tenths / 10}.{tenths % 10}%)"
   }
+}
+
+// The total is called exact only if every cycle was observed, and has no number if none was. An
+// estimate is the count scaled to the nearest whole number. Its bounds are for an event that never
+// happened while nobody was looking, and for one that went at its top speed.
+pub spec fn is_scaled_from(total: Total, counted: Int, coverage: Coverage, top_speed: Int) -> Bool {
+  observed = coverage.observed_cycles
+  whole = coverage.task_cycles
+  match total {
+    :exact(value) => observed == whole and value == counted
+    :unobserved => 0 == observed < whole
+    :estimate(estimate) => 0 < observed < whole
+      and 2 * (estimate.value * observed - counted * whole).abs() <= observed
+      and estimate.at_least == counted
+      and estimate.at_most == counted + top_speed * (whole - observed)
+      and estimate.at_least <= estimate.value <= estimate.at_most
+  }
+}
+
+// The ratio is one count over the other, and is labeled as a total would be.
+pub spec fn is_quotient(ratio: Ratio, dividend: Int, divisor: Int, coverage: Coverage) -> Bool {
+  observed = coverage.observed_cycles
+  whole = coverage.task_cycles
+  match ratio {
+    :exact(value) => is_float_quotient(value, dividend, divisor) and observed == whole
+    :estimate(value) => is_float_quotient(value, dividend, divisor) and 0 < observed < whole
+    :undefined => divisor == 0 and (observed > 0 or whole == 0)
+    :unobserved => 0 == observed < whole
+  }
+}
+
+spec fn is_float_quotient(value: F64, dividend: Int, divisor: Int) -> Bool {
+  divisor != 0 and identical(value, F64(dividend) / F64(divisor))
 }
 
 // Rounding can't carry an estimate past what the processor could do.

@@ -2,7 +2,7 @@
 
 import ./account { Account, is_always_on }
 import ./events { Event }
-import ./figures { Coverage, Ratio, Total, divided, scaled }
+import ./figures { Coverage, Ratio, Total, divided, is_quotient, is_scaled_from, scaled }
 import ./meter { Round }
 
 // Counts of events that were all taken over exactly the same cycles.
@@ -44,22 +44,50 @@ pub fn take_reading(account: Account, rounds: [Round], events: [Event]) -> Readi
 
 // The event's total for the task's whole run.
 pub fn Reading.total(self, event: Event) -> Total fails NotInReading {
+  claim succeeds == @has(event)
+  claim if succeeds {
+    is_scaled_from(result, @count_of(event), @coverage, event.max_per_cycle)
+  }
+
   scaled(@observed(event), @coverage, event.max_per_cycle)
 }
 
 // How often one event happened for each time that the other did.
 pub fn Reading.ratio(self, dividend: Event, divisor: Event) -> Ratio fails NotInReading {
+  claim succeeds == (@has(dividend) and @has(divisor))
+  claim if succeeds {
+    is_quotient(result, @count_of(dividend), @count_of(divisor), @coverage)
+  }
+
   divided(@observed(dividend), @observed(divisor), @coverage)
 }
 
 // How often the event happened in a cycle. The clock takes no counter.
 pub fn Reading.per_cycle(self, event: Event) -> Ratio fails NotInReading {
+  claim succeeds == @has(event)
+  claim if succeeds {
+    is_quotient(result, @count_of(event), @coverage.observed_cycles, @coverage)
+  }
+
   divided(@observed(event), @coverage.observed_cycles, @coverage)
 }
 
 fn Reading.observed(self, event: Event) -> Int fails NotInReading {
   count = @counts.first_where(each => each.event == event) else fail NotInReading { event }
   count.observed
+}
+
+pub spec fn Reading.has(self, event: Event) -> Bool {
+  any count in @counts { count.event == event }
+}
+
+// How often the reading saw the event.
+pub spec fn Reading.count_of(self, event: Event) -> Int {
+  if @counts.find_where(count => count.event == event) is some(at) {
+    @counts[at].observed
+  } else {
+    0
+  }
 }
 
 // It has the events that were asked for, and misses nothing if they were always on the counters.

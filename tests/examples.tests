@@ -1,4 +1,6 @@
-import juggler { Coverage, Estimate, Group, Juggler, NeverFits, NotInReading, NotMeasured, Work }
+import juggler {
+  Coverage, Estimate, Event, Group, Juggler, NeverFits, NotInReading, NotMeasured, Work,
+}
 
 // The two rotated groups both need counter 3, so they take turns.
 fn three_groups() -> List<Group> {
@@ -114,4 +116,31 @@ test "an event that rotated groups keep on between them is reported exactly" {
     "    1  useful_prefetches     ~0  estimate    1,000 (50.0%)",
     "  any  instructions         400  exact      2,000 (100.0%)",
   ]
+}
+
+test "an estimate's upper bound goes by its own event's top speed" {
+  event = each(Event.all)
+
+  // Every event is shut out by one of these two groups, which then has the first round.
+  crowd: List<Event> = if event.max_per_cycle == 1 {
+    [:instructions, :micro_ops, :branches, :integer_ops]
+  } else {
+    [:calls, :divides, :page_walks, :l3_misses]
+  }
+
+  var counters = Juggler([Group { events: crowd }, Group { events: [event] }], turn_cycles: 1000)
+  task = counters.add_task()
+  counters.run(task, Work(1250, [(event, 500)]))
+  expect counters.read(task, [event]).total(event)
+    == :estimate(Estimate { value: 500, at_least: 100, at_most: 100 + event.max_per_cycle * 1000 })
+}
+
+test "ratios are right for counts that have outgrown 32 bits" {
+  var counters = Juggler([Group { events: [:micro_ops, :instructions] }], turn_cycles: 1 << 40)
+  task = counters.add_task()
+  counters.run(task, Work(1 << 33, [(:micro_ops, 5 << 33), (:instructions, 2 << 33)]))
+  reading = counters.read(task, [:micro_ops, :instructions])
+  expect reading.ratio(:micro_ops, :instructions) == :exact(2.5)
+  expect reading.ratio(:instructions, :micro_ops) == :exact(0.4)
+  expect reading.per_cycle(:micro_ops) == :exact(5.0)
 }

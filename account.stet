@@ -5,7 +5,8 @@
 
 part proofs/account
 
-import ./events { Event }
+import ./events { Event, counter_count }
+import ./history { Cycle, goes_on_with, happened, in_round, round_after, stretch, takes_turns }
 import ./matching
 import ./meter { Meter, Round, Tally }
 import ./rounds { has_all }
@@ -21,11 +22,14 @@ pub type Account {
   tallies: List<Tally>,
   round: Size = 0,
   turn_used: Int = 0,
+  pub readonly past: ProofOnly<List<Cycle>> = proof_only([]),
 }
 
 pub fn Account.new(rounds: [Round], stamp: Int) -> Account {
   claim result.stamp == stamp and result.is_for(rounds) and result.cycles_run() == 0
   claim every event: Event { result.counted(rounds, event) == 0 }
+  claim result.past.is_empty() and result.has_true_tallies(rounds)
+  claim every turn_cycles: TurnCycles { result.is_on_schedule(turn_cycles, rounds.size) }
 
   Account { stamp, tallies: List.filled(rounds.size, Tally {}) }
 }
@@ -39,6 +43,14 @@ pub fn Account.run(
   work: Work,
 ) {
   require @is_for(rounds)
+  proved require rounds.size > 0
+  proved require @has_true_tallies(rounds) and @is_on_schedule(turn_cycles, rounds.size)
+
+  claim @has_true_tallies(rounds) and @is_on_schedule(turn_cycles, rounds.size)
+  claim goes_on_with(old @past, @past, work, work.cycles)
+  claim every event: Event {
+    happened(@past, event) == happened(old @past, event) + work.count(event)
+  }
 
   claim @is_for(rounds) and @cycles_run() == (old self).cycles_run() + work.cycles
   claim every event: Event {
@@ -50,6 +62,12 @@ pub fn Account.run(
   var done = 0
   while done < work.cycles {
     invariant 0 <= done <= work.cycles and @is_for(rounds)
+    invariant @has_true_tallies(rounds) and @is_on_schedule(turn_cycles, rounds.size)
+    invariant goes_on_with(old @past, @past, work, done)
+    invariant every event: Event {
+      happened(@past, event) == happened(old @past, event) + work.share(event, done)
+    }
+
     invariant every event: Event {
       if is_always_on(rounds, event) {
         @counted(rounds, event) == (old self).counted(rounds, event) + work.share(event, done)
@@ -67,6 +85,17 @@ pub fn Account.run(
       one_tally_changed(before, @tallies, rounds, event, @round)
     }
 
+    spec added = stretch(work, done, end, @round)
+    prove every event: Event {
+      happened(added, event) == work.share(event, end) - work.share(event, done)
+    } by {
+      history.stretch_adds_up(work, done, end, @round, event)
+    }
+
+    proof tallies_stay_true(before, @tallies, rounds, @past, added, @round)
+    proof history.keeps_taking_turns(@past, added, turn_cycles, rounds.size)
+    proof history.within_turn(@past.size, end - done, turn_cycles, rounds.size)
+    @past = proof_only(@past + added)
     @turn_used += end - done
     done = end
     if @turn_used == turn_cycles {
@@ -120,6 +149,29 @@ pub fn Account.observed_count(self, rounds: [Round], events: [Event], event: Eve
 }
 
 pub fn Account.is_for(self, rounds: [Round]) -> Bool { @tallies.size == rounds.size }
+
+// Each round's tally has just what happened in the cycles that the round was on for.
+pub spec fn Account.has_true_tallies(self, rounds: [Round]) -> Bool {
+  are_true_tallies(@tallies, rounds, @past)
+}
+
+pub spec fn are_true_tallies(tallies: [Tally], rounds: [Round], past: [Cycle]) -> Bool {
+  tallies.size == rounds.size
+    and every at in 0..rounds.size { is_true_tally(tallies[at], rounds[at], in_round(past, at)) }
+}
+
+pub spec fn is_true_tally(tally: Tally, round: Round, cycles: [Cycle]) -> Bool {
+  tally.cycles == cycles.size and every counter in 0..counter_count {
+    if round.assignment[counter] is some(event) { tally.counts[counter] == happened(cycles, event) }
+  }
+}
+
+// The rounds have taken their turns so far, and the task will resume where it left off.
+pub spec fn Account.is_on_schedule(self, turn_cycles: TurnCycles, round_count: Int) -> Bool {
+  takes_turns(@past, turn_cycles, round_count)
+    and @round == round_after(@past.size, turn_cycles, round_count)
+    and @turn_used == @past.size % turn_cycles
+}
 
 pub spec fn is_always_on(rounds: [Round], event: Event) -> Bool {
   every round in rounds { matching.counts(round.assignment, event) }

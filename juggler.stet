@@ -55,7 +55,11 @@ pub type Juggler {
   meter: Meter = Meter(),
   accounts: List<Account> = [],
 }
-  claim every each in @accounts { each.is_for(@rounds) }
+  claim @rounds.size > 0 and every each in @accounts { each.is_for(@rounds) }
+
+  // Every task goes through the rounds in turn, and its tallies hold what really happened in them.
+  claim every each in @accounts { each.is_on_schedule(@turn_cycles, @rounds.size) }
+  claim every each in @accounts { each.has_true_tallies(@rounds) }
 
 // Plans how the groups will share the counters, and refuses one that could never be counted.
 pub fn Juggler.new(wanted: [Group], turn_cycles: TurnCycles = default_turn_cycles) -> Juggler

@@ -34,3 +34,31 @@ proof fn one_tally_changed(
   claim counted_in(after, rounds, event) - counted_in(before, rounds, event)
     == count_at(after, rounds, event, at) - count_at(before, rounds, event, at)
 }
+
+proof fn tallies_stay_true(
+  before: [Tally],
+  after: [Tally],
+  rounds: [Round],
+  past: [Cycle],
+  added: [Cycle],
+  at: Int,
+) {
+  require are_true_tallies(before, rounds, past), after.size == rounds.size, 0 <= at < rounds.size
+  require every cycle in added { cycle.round == at }
+  require every other in 0..rounds.size { other == at or after[other] == before[other] }
+  require after[at].cycles == before[at].cycles + added.size
+  require every counter in 0..counter_count {
+    if rounds[at].assignment[counter] is some(event) {
+      after[at].counts[counter] == before[at].counts[counter] + happened(added, event)
+    }
+  }
+
+  claim are_true_tallies(after, rounds, past + added)
+
+  prove every other in 0..rounds.size {
+    is_true_tally(after[other], rounds[other], in_round(past + added, other))
+  } by {
+    history.joins_one_round(past, added, at, other)
+    cases other == at
+  }
+}

@@ -1,0 +1,49 @@
+// What really happened in a task, cycle by cycle. The claims judge every count against this, and
+// none of it is ever built.
+
+part proofs/history
+
+import ./events { Event }
+import ./work { Work, keeps_to_rate }
+
+// One cycle that a task ran: the cycle `at` of this work, with this round on the counters.
+pub spec data Cycle { work: Work, at: Int, round: Int }
+
+// How often the event happened in the cycle, whether or not it was being counted.
+pub spec fn Cycle.count(self, event: Event) -> Int {
+  if 0 <= @at < @work.cycles { @work.share(event, @at + 1) - @work.share(event, @at) } else { 0 }
+}
+
+// How often the event happened in all of these cycles.
+pub spec fn happened(cycles: [Cycle], event: Event) -> Int {
+  cycles.sum(cycle => cycle.count(event))
+}
+
+// The cycles in which this round was on the counters.
+pub spec fn in_round(cycles: [Cycle], round: Int) -> [Cycle] {
+  cycles.filter(cycle => cycle.round == round)
+}
+
+// The work's cycles from `start` up to `end`, all in one round.
+pub spec fn stretch(work: Work, start: Int, end: Int, round: Int) -> [Cycle] {
+  range_list(start, end).map(at => Cycle { work, at, round })
+}
+
+// The round whose turn it is, once a task has run for this many cycles.
+pub spec fn round_after(cycles: Int, turn_cycles: Int, round_count: Int) -> Int {
+  if turn_cycles > 0 and round_count > 0 { cycles / turn_cycles % round_count } else { 0 }
+}
+
+// The rounds took their turns in order, from the first, and each turn had its full length.
+pub spec fn takes_turns(cycles: [Cycle], turn_cycles: Int, round_count: Int) -> Bool {
+  every at, cycle in cycles { cycle.round == round_after(at, turn_cycles, round_count) }
+}
+
+// `after` is `before`, followed by the work's first cycles, each once and in order.
+pub spec fn goes_on_with(before: [Cycle], after: [Cycle], work: Work, cycles: Int) -> Bool {
+  after.size == before.size + cycles
+    and before.is_prefix_of(after)
+    and every at in before.size..after.size {
+      after[at].work == work and after[at].at == at - before.size
+    }
+}

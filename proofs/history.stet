@@ -1,0 +1,75 @@
+part of history
+
+// The cycles of a stretch add up to what the work does between its ends.
+pub proof fn stretch_adds_up(work: Work, start: Int, end: Int, round: Int, event: Event) {
+  require 0 <= start <= end <= work.cycles
+  decreases end - start
+
+  claim happened(stretch(work, start, end, round), event)
+    == work.share(event, end) - work.share(event, start)
+
+  if start < end {
+    stretch_adds_up(work, start, end - 1, round, event)
+    prove stretch(work, start, end, round)
+      == stretch(work, start, end - 1, round) + [Cycle { work, at: end - 1, round }]
+  }
+}
+
+// Cycles that are all in one round add to that round's, and to no other's.
+pub proof fn joins_one_round(before: [Cycle], added: [Cycle], round: Int, other: Int) {
+  require every cycle in added { cycle.round == round }
+
+  claim in_round(before + added, other)
+    == if other == round { in_round(before, other) + added } else { in_round(before, other) }
+}
+
+// The round stays the same until its turn is used up, and then the next one follows.
+pub proof fn within_turn(cycles: Int, more: Int, turn_cycles: Int, round_count: Int) {
+  require cycles >= 0, more >= 0, turn_cycles > 0, round_count > 0
+  require cycles % turn_cycles + more <= turn_cycles
+
+  spec round = round_after(cycles, turn_cycles, round_count)
+  spec later = round_after(cycles + more, turn_cycles, round_count)
+
+  claim if cycles % turn_cycles + more < turn_cycles {
+    later == round and (cycles + more) % turn_cycles == cycles % turn_cycles + more
+  } else {
+    later == (if round + 1 == round_count { 0 } else { round + 1 })
+      and (cycles + more) % turn_cycles == 0
+  }
+
+  divides_as(cycles + more, turn_cycles, cycles / turn_cycles, cycles % turn_cycles + more)
+  turns = cycles / turn_cycles
+  divides_as(turns + 1, round_count, turns / round_count, turns % round_count + 1)
+}
+
+proof fn divides_as(number: Int, divisor: Int, quotient: Int, rest: Int) {
+  require divisor > 0, quotient >= 0, 0 <= rest <= divisor, number == quotient * divisor + rest
+
+  claim if rest < divisor {
+    number / divisor == quotient and number % divisor == rest
+  } else {
+    number / divisor == quotient + 1 and number % divisor == 0
+  }
+}
+
+pub proof fn keeps_taking_turns(
+  before: [Cycle],
+  added: [Cycle],
+  turn_cycles: Int,
+  round_count: Int,
+) {
+  require turn_cycles > 0, round_count > 0, takes_turns(before, turn_cycles, round_count)
+  require before.size % turn_cycles + added.size <= turn_cycles
+  require every cycle in added {
+    cycle.round == round_after(before.size, turn_cycles, round_count)
+  }
+
+  claim takes_turns(before + added, turn_cycles, round_count)
+
+  prove every at in before.size..before.size + added.size {
+    round_after(at, turn_cycles, round_count) == round_after(before.size, turn_cycles, round_count)
+  } by {
+    within_turn(before.size, at - before.size, turn_cycles, round_count)
+  }
+}

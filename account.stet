@@ -6,8 +6,9 @@
 part proofs/account
 
 import ./events { Event, counter_count }
-import ./history { Cycle, goes_on_with, happened, in_round, round_after, stretch, takes_turns }
-import ./matching
+import ./history {
+  Cycle, goes_on_with, happened, in_round, round_after, stretch, takes_turns, watched,
+}
 import ./meter { Meter, Round, Tally }
 import ./rounds { has_all }
 import ./work { Work }
@@ -26,9 +27,7 @@ pub type Account {
 }
 
 pub fn Account.new(rounds: [Round], stamp: Int) -> Account {
-  claim result.stamp == stamp and result.is_for(rounds) and result.cycles_run() == 0
-  claim every event: Event { result.counted(rounds, event) == 0 }
-  claim result.past.is_empty() and result.has_true_tallies(rounds)
+  claim result.stamp == stamp and result.past.is_empty() and result.has_true_tallies(rounds)
   claim every turn_cycles: TurnCycles { result.is_on_schedule(turn_cycles, rounds.size) }
 
   Account { stamp, tallies: List.filled(rounds.size, Tally {}) }
@@ -52,13 +51,6 @@ pub fn Account.run(
     happened(@past, event) == happened(old @past, event) + work.count(event)
   }
 
-  claim @is_for(rounds) and @cycles_run() == (old self).cycles_run() + work.cycles
-  claim every event: Event {
-    if is_always_on(rounds, event) {
-      @counted(rounds, event) == (old self).counted(rounds, event) + work.count(event)
-    }
-  }
-
   var done = 0
   while done < work.cycles {
     invariant 0 <= done <= work.cycles and @is_for(rounds)
@@ -68,23 +60,8 @@ pub fn Account.run(
       happened(@past, event) == happened(old @past, event) + work.share(event, done)
     }
 
-    invariant every event: Event {
-      if is_always_on(rounds, event) {
-        @counted(rounds, event) == (old self).counted(rounds, event) + work.share(event, done)
-      }
-    }
-
     spec before = @tallies
     end = meter.measure(rounds[@round], work, done, turn_cycles - @turn_used, edit @tallies[@round])
-    prove every event: Event {
-      if is_always_on(rounds, event) {
-        counted_in(@tallies, rounds, event)
-          == counted_in(before, rounds, event) + work.share(event, end) - work.share(event, done)
-      }
-    } by {
-      one_tally_changed(before, @tallies, rounds, event, @round)
-    }
-
     spec added = stretch(work, done, end, @round)
     prove every event: Event {
       happened(added, event) == work.share(event, end) - work.share(event, done)
@@ -107,7 +84,15 @@ pub fn Account.run(
 
 // All the cycles that the task has run.
 pub fn Account.cycles(self) -> Int {
-  claim result == @cycles_run()
+  claim every rounds: List<Round> {
+    if @has_true_tallies(rounds) { result == @past.size }
+  }
+
+  prove every rounds: List<Round> {
+    if @has_true_tallies(rounds) { @tallies.sum(tally => tally.cycles) == @past.size }
+  } by {
+    tallies_cover_past(@tallies, rounds, @past, rounds.size)
+  }
 
   @tallies.sum(tally => tally.cycles)
 }
@@ -115,11 +100,15 @@ pub fn Account.cycles(self) -> Int {
 // The cycles in which all of the events were on the counters.
 pub fn Account.observed_cycles(self, rounds: [Round], events: [Event]) -> Int {
   require @is_for(rounds)
+  proved require @has_true_tallies(rounds)
 
-  claim if (every event in events { is_always_on(rounds, event) }) { result == @cycles_run() }
+  claim result == watched(@past, rounds, events).size
 
   var cycles = 0
   for index, round in rounds {
+    invariant cycles == watched(@past, rounds[..index], events).size
+
+    proof watches_one_more(@past, rounds, events, index)
     if has_all(round.assignment, events) { cycles += @tallies[index].cycles }
   }
 
@@ -129,17 +118,15 @@ pub fn Account.observed_cycles(self, rounds: [Round], events: [Event]) -> Int {
 // How often one of the events happened in those cycles.
 pub fn Account.observed_count(self, rounds: [Round], events: [Event], event: Event) -> Int {
   require @is_for(rounds), events.has(event)
+  proved require @has_true_tallies(rounds)
 
-  claim if (every each in events { is_always_on(rounds, each) }) {
-    result == @counted(rounds, event)
-  }
+  claim result == happened(watched(@past, rounds, events), event)
 
   var count = 0
   for index, round in rounds {
-    invariant if (every each in events { is_always_on(rounds, each) }) {
-      count == range_list(0, index).sum(at => count_at(@tallies, rounds, event, at))
-    }
+    invariant count == happened(watched(@past, rounds[..index], events), event)
 
+    proof watches_one_more(@past, rounds, events, index)
     if has_all(round.assignment, events) and round.assignment.find(event) is some(counter) {
       count += @tallies[index].counts[counter]
     }
@@ -157,6 +144,7 @@ pub spec fn Account.has_true_tallies(self, rounds: [Round]) -> Bool {
 
 pub spec fn are_true_tallies(tallies: [Tally], rounds: [Round], past: [Cycle]) -> Bool {
   tallies.size == rounds.size
+    and (every cycle in past { 0 <= cycle.round < rounds.size })
     and every at in 0..rounds.size { is_true_tally(tallies[at], rounds[at], in_round(past, at)) }
 }
 
@@ -171,15 +159,4 @@ pub spec fn Account.is_on_schedule(self, turn_cycles: TurnCycles, round_count: I
   takes_turns(@past, turn_cycles, round_count)
     and @round == round_after(@past.size, turn_cycles, round_count)
     and @turn_used == @past.size % turn_cycles
-}
-
-pub spec fn is_always_on(rounds: [Round], event: Event) -> Bool {
-  every round in rounds { matching.counts(round.assignment, event) }
-}
-
-pub spec fn Account.cycles_run(self) -> Int { @tallies.sum(tally => tally.cycles) }
-
-// All that has been counted of the event, in any round.
-pub spec fn Account.counted(self, rounds: [Round], event: Event) -> Int {
-  counted_in(@tallies, rounds, event)
 }

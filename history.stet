@@ -4,6 +4,8 @@
 part proofs/history
 
 import ./events { Event }
+import ./matching
+import ./meter { Round }
 import ./work { Work, keeps_to_rate }
 
 // One cycle that a task ran: the cycle `at` of this work, with this round on the counters.
@@ -22,6 +24,15 @@ pub spec fn happened(cycles: [Cycle], event: Event) -> Int {
 // The cycles in which this round was on the counters.
 pub spec fn in_round(cycles: [Cycle], round: Int) -> [Cycle] {
   cycles.filter(cycle => cycle.round == round)
+}
+
+// The cycles in which all of the events were on the counters.
+pub spec fn watched(cycles: [Cycle], rounds: [Round], events: [Event]) -> [Cycle] {
+  cycles.filter(cycle => 0 <= cycle.round < rounds.size and counts_all(rounds[cycle.round], events))
+}
+
+pub spec fn counts_all(round: Round, events: [Event]) -> Bool {
+  every event in events { matching.counts(round.assignment, event) }
 }
 
 // The work's cycles from `start` up to `end`, all in one round.

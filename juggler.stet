@@ -5,10 +5,11 @@
 
 pub module
 
-import ./account { Account, is_always_on }
+import ./account { Account }
 import ./events
 import ./figures
 import ./groups
+import ./history { goes_on_with, happened }
 import ./matching
 import ./meter { Meter, Round }
 import ./reading
@@ -42,8 +43,7 @@ pub const default_turn_cycles: TurnCycles = 10_007
 
 // A Task is only good for the Juggler that it came from, and `index` says which of its tasks it is.
 // Another Juggler may be equal to that one in every way, so only a random stamp can tell their
-// tasks apart. Each task has its own, since a Juggler can be copied, and both copies given more
-// tasks.
+// tasks apart. Each task has its own, since a Juggler and its copy can both be given more tasks.
 pub type Task { pub readonly index: Size, stamp: Int }
 
 Task is Ordered
@@ -87,7 +87,7 @@ pub fn Juggler.round_count(self) -> Size { @rounds.size }
 pub fn Juggler.add_task(edit self) -> Task uses Random {
   claim @has_task(result) and not (old self).has_task(result)
   claim result.index == (old self).task_count() and @task_count() == result.index + 1
-  claim @cycles_run(result) == 0 and every event: Event { @counted(result, event) == 0 }
+  claim @past(result).is_empty()
   claim identical(self, Juggler { ..old self, accounts: old @accounts + [@accounts[result.index]] })
 
   task = Task { index: @accounts.size, stamp: Random.below(Int.max_value()) }
@@ -104,11 +104,10 @@ pub fn Juggler.has_task(self, task: Task) -> Bool {
 pub fn Juggler.run(edit self, task: Task, piece: Work) {
   require @has_task(task)
 
-  claim @cycles_run(task) == (old self).cycles_run(task) + piece.cycles
+  // The task goes through all of the work, and through nothing else.
+  claim goes_on_with((old self).past(task), @past(task), piece, piece.cycles)
   claim every event: Event {
-    if @always_counts(event) {
-      @counted(task, event) == (old self).counted(task, event) + piece.count(event)
-    }
+    happened(@past(task), event) == happened((old self).past(task), event) + piece.count(event)
   }
 
   claim never allocates
@@ -131,7 +130,7 @@ pub fn Juggler.read(self, task: Task, wanted: [Event]) -> Reading fails NotMeasu
 
   claim succeeds == @can_read(wanted)
   claim if succeeds {
-    reading.is_taken_from(result, @accounts[task.index], @rounds, wanted)
+    reading.is_true_reading(result, @past(task), @rounds, wanted)
   }
 
   if not @rounds.any(round => has_all(round.assignment, wanted)) {
@@ -150,6 +149,8 @@ pub fn Juggler.report(self, task: Task) -> Report {
 
 // The claims above are written in these terms.
 
+pub type Cycle = history.Cycle
+
 pub spec fn Juggler.task_count(self) -> Int { @accounts.size }
 
 pub spec fn Juggler.can_read(self, wanted: [Event]) -> Bool {
@@ -158,12 +159,11 @@ pub spec fn Juggler.can_read(self, wanted: [Event]) -> Bool {
   }
 }
 
-pub spec fn Juggler.always_counts(self, event: Event) -> Bool { is_always_on(@rounds, event) }
-
-pub spec fn Juggler.cycles_run(self, task: Task) -> Int {
-  if task.index < @accounts.size { @accounts[task.index].cycles_run() } else { 0 }
+pub spec fn Juggler.always_counts(self, event: Event) -> Bool {
+  every round in @rounds { matching.counts(round.assignment, event) }
 }
 
-pub spec fn Juggler.counted(self, task: Task, event: Event) -> Int {
-  if task.index < @accounts.size { @accounts[task.index].counted(@rounds, event) } else { 0 }
+// Every cycle that the task has run.
+pub spec fn Juggler.past(self, task: Task) -> [Cycle] {
+  if task.index < @accounts.size { @accounts[task.index].past } else { [] }
 }

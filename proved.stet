@@ -1,5 +1,6 @@
 // A law about whole sessions. This file is only here for its proof, and users can't import it.
 
+import ./history { happened }
 import ./juggler { Event, Group, Juggler, Total, TurnCycles, Work }
 
 pub data Slice { is_ours: Bool, work: Work }
@@ -24,7 +25,7 @@ pub fn pinned_total(
   ours = counters.add_task()
   theirs = counters.add_task()
   for at, slice in slices {
-    invariant counters.counted(ours, event) == our_count(slices[..at], event)
+    invariant happened(counters.past(ours), event) == our_count(slices[..at], event)
 
     counters.run(if slice.is_ours { ours } else { theirs }, slice.work)
   }

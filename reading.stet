@@ -1,8 +1,9 @@
 // What is known about some events of one task.
 
-import ./account { Account, is_always_on }
+import ./account { Account }
 import ./events { Event }
 import ./figures { Coverage, Ratio, Total, divided, is_quotient, is_scaled_from, scaled }
+import ./history { Cycle, happened, watched }
 import ./meter { Round }
 
 // Counts of events that were all taken over exactly the same cycles.
@@ -28,7 +29,9 @@ pub NotInReading is Shown {
 }
 
 pub fn take_reading(account: Account, rounds: [Round], events: [Event]) -> Reading {
-  claim is_taken_from(result, account, rounds, events)
+  proved require account.has_true_tallies(rounds)
+
+  claim is_true_reading(result, account.past, rounds, events)
 
   Reading {
     coverage: Coverage {
@@ -90,18 +93,19 @@ pub spec fn Reading.count_of(self, event: Event) -> Int {
   }
 }
 
-// It has the events that were asked for, and misses nothing if they were always on the counters.
-pub spec fn is_taken_from(
+// It has the events that were asked for. One set of the task's cycles, those in which they were all
+// on the counters, gives its coverage and every one of its counts.
+pub spec fn is_true_reading(
   reading: Reading,
-  account: Account,
+  past: [Cycle],
   rounds: [Round],
   events: [Event],
 ) -> Bool {
-  reading.coverage.task_cycles == account.cycles_run()
+  seen = watched(past, rounds, events)
+  reading.coverage.task_cycles == past.size
+    and reading.coverage.observed_cycles == seen.size
     and reading.counts.size == events.size
-    and (every at, event in events { reading.counts[at].event == event })
-    and if (every event in events { is_always_on(rounds, event) }) {
-      reading.coverage.observed_cycles == account.cycles_run()
-        and every count in reading.counts { count.observed == account.counted(rounds, count.event) }
+    and every at, event in events {
+      reading.counts[at].event == event and reading.counts[at].observed == happened(seen, event)
     }
 }

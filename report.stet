@@ -18,6 +18,8 @@ pub data Report {
 }
 
 pub fn take_report(account: Account, rounds: [Round], groups: [Group]) -> Report {
+  proved require account.has_true_tallies(rounds)
+
   readings = groups.map(group => take_reading(account, rounds, group.events))
   throughout = Event.all
     .filter(event => not readings.any(reading => is_exact_in(reading, event)))

@@ -1,40 +1,5 @@
 part of account
 
-spec fn count_at(tallies: [Tally], rounds: [Round], event: Event, at: Int) -> Int {
-  if not (0 <= at < rounds.size and at < tallies.size) { return 0 }
-  assignment = rounds[at].assignment
-  counts = tallies[at].counts
-  if assignment[0] == event {
-    counts[0]
-  } else if assignment[1] == event {
-    counts[1]
-  } else if assignment[2] == event {
-    counts[2]
-  } else if assignment[3] == event {
-    counts[3]
-  } else {
-    0
-  }
-}
-
-spec fn counted_in(tallies: [Tally], rounds: [Round], event: Event) -> Int {
-  range_list(0, rounds.size).sum(at => count_at(tallies, rounds, event, at))
-}
-
-proof fn one_tally_changed(
-  before: [Tally],
-  after: [Tally],
-  rounds: [Round],
-  event: Event,
-  at: Int,
-) {
-  require before.size == rounds.size, after.size == rounds.size, 0 <= at < rounds.size
-  require every other in 0..rounds.size { other == at or after[other] == before[other] }
-
-  claim counted_in(after, rounds, event) - counted_in(before, rounds, event)
-    == count_at(after, rounds, event, at) - count_at(before, rounds, event, at)
-}
-
 proof fn tallies_stay_true(
   before: [Tally],
   after: [Tally],
@@ -61,4 +26,32 @@ proof fn tallies_stay_true(
     history.joins_one_round(past, added, at, other)
     cases other == at
   }
+}
+
+// Taking in one more round adds its cycles, if it counts all of the events.
+proof fn watches_one_more(past: [Cycle], rounds: [Round], events: [Event], at: Int) {
+  require 0 <= at < rounds.size
+  decreases past.size
+
+  spec before = watched(past, rounds[..at], events)
+  spec after = watched(past, rounds[..at + 1], events)
+  spec is_on = history.counts_all(rounds[at], events)
+
+  claim after.size == before.size + if is_on { in_round(past, at).size } else { 0 }
+  claim every event: Event {
+    happened(after, event)
+      == happened(before, event) + if is_on { happened(in_round(past, at), event) } else { 0 }
+  }
+
+  if past.size > 0 { watches_one_more(past[..past.size - 1], rounds, events, at) }
+}
+
+// The first few tallies have between them all the cycles of their rounds.
+proof fn tallies_cover_past(tallies: [Tally], rounds: [Round], past: [Cycle], few: Int) {
+  require are_true_tallies(tallies, rounds, past), 0 <= few <= rounds.size
+  decreases few
+
+  claim tallies[..few].sum(tally => tally.cycles) == past.count(cycle => cycle.round < few)
+
+  if few > 0 { tallies_cover_past(tallies, rounds, past, few - 1) }
 }

@@ -65,6 +65,7 @@ pub type Juggler {
 pub fn Juggler.new(wanted: [Group], turn_cycles: TurnCycles = default_turn_cycles) -> Juggler
     fails NeverFits {
   claim if fails NeverFits(refused) { groups.can_never_fit(wanted, refused.index) }
+  claim if succeeds { result.turn_length() == turn_cycles }
   claim if succeeds {
     result.task_count() == 0 and every group in wanted { result.can_read(group.events) }
   }
@@ -133,10 +134,16 @@ pub fn Juggler.read(self, task: Task, wanted: [Event]) -> Reading fails NotMeasu
     reading.is_true_reading(result, @past(task), @rounds, wanted)
   }
 
+  // No group is starved. It's observed for a whole turn in each lap of the rounds.
+  claim if succeeds {
+    result.coverage.observed_cycles >= @laps(result.coverage.task_cycles) * @turn_length()
+  }
+
   if not @rounds.any(round => has_all(round.assignment, wanted)) {
     fail NotMeasured { events: wanted }
   }
 
+  proof history.is_not_starved(@past(task), @rounds, wanted, @turn_cycles)
   reading.take_reading(@accounts[task.index], @rounds, wanted)
 }
 
@@ -152,6 +159,11 @@ pub fn Juggler.report(self, task: Task) -> Report {
 pub type Cycle = history.Cycle
 
 pub spec fn Juggler.task_count(self) -> Int { @accounts.size }
+
+pub spec fn Juggler.turn_length(self) -> Int { @turn_cycles }
+
+// How many times a task gets through all the rounds in this many cycles.
+pub spec fn Juggler.laps(self, cycles: Int) -> Int { cycles / (@round_count() * @turn_cycles) }
 
 pub spec fn Juggler.can_read(self, wanted: [Event]) -> Bool {
   any round in @rounds {

@@ -73,3 +73,48 @@ pub proof fn keeps_taking_turns(
     within_turn(before.size, at - before.size, turn_cycles, round_count)
   }
 }
+
+// A round has had a whole turn in each of the first laps.
+proof fn has_turn_each_lap(
+  cycles: [Cycle],
+  turn_cycles: Int,
+  round_count: Int,
+  round: Int,
+  laps: Int,
+) {
+  require turn_cycles > 0, 0 <= round < round_count, takes_turns(cycles, turn_cycles, round_count)
+  require laps >= 0, laps * round_count * turn_cycles <= cycles.size
+  decreases laps
+
+  claim in_round(cycles, round).size >= laps * turn_cycles
+
+  if laps > 0 {
+    turns = (laps - 1) * round_count + round
+    start = turns * turn_cycles
+    end = start + turn_cycles
+    prove 0 <= (laps - 1) * round_count * turn_cycles <= start and end <= cycles.size
+    has_turn_each_lap(cycles[..start], turn_cycles, round_count, round, laps - 1)
+    prove every at in start..end { cycles[at].round == round } by {
+      divides_as(at, turn_cycles, turns, at - start)
+      divides_as(turns, round_count, laps - 1, round)
+    }
+
+    joins_one_round(cycles[..start], cycles[start..end], round, round)
+    prove cycles == cycles[..start] + cycles[start..end] + cycles[end..]
+  }
+}
+
+// Events that share a round are watched for a whole turn in each lap of the rounds.
+pub proof fn is_not_starved(cycles: [Cycle], rounds: [Round], events: [Event], turn_cycles: Int) {
+  require turn_cycles > 0, takes_turns(cycles, turn_cycles, rounds.size)
+  require any round in rounds { counts_all(round, events) }
+
+  spec laps = cycles.size / (rounds.size * turn_cycles)
+
+  claim watched(cycles, rounds, events).size >= laps * turn_cycles
+
+  if rounds.find_where(round => counts_all(round, events)) is some(at) {
+    has_turn_each_lap(cycles, turn_cycles, rounds.size, at, laps)
+    prove watched(cycles, rounds, events).size >= in_round(cycles, at).size
+  }
+}

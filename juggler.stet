@@ -134,6 +134,16 @@ pub fn Juggler.read(self, task: Task, wanted: [Event]) -> Reading fails NotMeasu
     reading.is_true_reading(result, @past(task), @rounds, wanted)
   }
 
+  // No count has more than happened, or lacks more than could have happened in the missed cycles.
+  claim if succeeds {
+    every count in result.counts {
+      0
+        <= happened(@past(task), count.event) - count.observed
+        <= count.event.max_per_cycle
+          * (result.coverage.task_cycles - result.coverage.observed_cycles)
+    }
+  }
+
   // No group is starved. It's observed for a whole turn in each lap of the rounds.
   claim if succeeds {
     result.coverage.observed_cycles >= @laps(result.coverage.task_cycles) * @turn_length()
@@ -143,7 +153,17 @@ pub fn Juggler.read(self, task: Task, wanted: [Event]) -> Reading fails NotMeasu
     fail NotMeasured { events: wanted }
   }
 
-  proof history.is_not_starved(@past(task), @rounds, wanted, @turn_cycles)
+  spec past = @past(task)
+  spec seen = history.watched(past, @rounds, wanted)
+  prove every event in wanted {
+    0
+      <= happened(past, event) - happened(seen, event)
+      <= event.max_per_cycle * (past.size - seen.size)
+  } by {
+    history.misses_at_most(past, @rounds, wanted, event)
+  }
+
+  proof history.is_not_starved(past, @rounds, wanted, @turn_cycles)
   reading.take_reading(@accounts[task.index], @rounds, wanted)
 }
 

@@ -1,38 +1,136 @@
-// A law about whole sessions. This file is only here for its proof, and users can't import it.
+// Laws about whole sessions, in terms of nothing but the work that a caller supplied. This file is
+// only here for its proofs, and users can't import it.
 
+import ./figures { is_float_quotient }
 import ./history { happened }
-import ./juggler { Event, Group, Juggler, Total, TurnCycles, Work }
-
-pub data Slice { is_ours: Bool, work: Work }
-
-// However our task's work is cut up and mixed with another's, a pinned event's total is exact, and
-// is what really happened in our task.
-pub fn pinned_total(
-  groups: [Group],
-  pinned: Size,
-  event: Event,
-  turn_cycles: TurnCycles,
-  slices: [Slice],
-) -> Total {
-  require pinned < groups.size, groups[pinned].is_pinned, groups[pinned].events.has(event)
-
-  claim succeeds or fails juggler.NeverFits
-  claim if succeeds {
-    result is :exact(total) and total == our_count(slices, event)
-  }
-
-  var counters = Juggler(groups, turn_cycles)
-  ours = counters.add_task()
-  theirs = counters.add_task()
-  for at, slice in slices {
-    invariant happened(counters.past(ours), event) == our_count(slices[..at], event)
-
-    counters.run(if slice.is_ours { ours } else { theirs }, slice.work)
-  }
-
-  counters.read(ours, groups[pinned].events).total(event)
+import ./juggler {
+  Event, Group, Juggler, NeverFits, NotMeasured, Ratio, Task, Total, TurnCycles, Work,
 }
 
-spec fn our_count(slices: [Slice], event: Event) -> Int {
-  slices.sum(slice => if slice.is_ours { slice.work.count(event) } else { 0 })
+// Any number of tasks run slices of work, in any order. We follow the one that's numbered `ours`.
+pub data Session { groups: List<Group>, turn_cycles: TurnCycles, slices: List<Slice>, ours: Size }
+pub data Slice { task: Size, work: Work }
+
+// An exact total is what really happened in our task, and an estimate's bounds have that between
+// them. That's so whichever events are read, and whether or not they were rotated.
+pub fn any_total(session: Session, events: [Event], event: Event) -> Total {
+  require events.has(event)
+
+  spec truth = our_count(session.slices, session.ours, event)
+
+  claim succeeds or fails NeverFits or fails NotMeasured
+  claim if succeeds {
+    match result {
+      :exact(total) => total == truth
+      :estimate(estimate) => estimate.at_least <= truth <= estimate.at_most
+      :unobserved => true
+    }
+  }
+
+  (counters, task) = play(session)
+  counters.read(task, events).total(event)
+}
+
+// A pinned event's total is always exact.
+pub fn pinned_total(session: Session, group: Group, event: Event) -> Total {
+  require session.groups.has(group), group.is_pinned, group.events.has(event)
+
+  claim succeeds or fails NeverFits
+  claim if succeeds {
+    result is :exact(total) and total == our_count(session.slices, session.ours, event)
+  }
+
+  (counters, task) = play(session)
+  counters.read(task, group.events).total(event)
+}
+
+// An exact ratio is one true total over the other.
+pub fn any_ratio(session: Session, events: [Event], dividend: Event, divisor: Event) -> Ratio {
+  require events.has(dividend), events.has(divisor)
+
+  claim succeeds or fails NeverFits or fails NotMeasured
+  claim if succeeds and result is :exact(value) {
+    is_float_quotient(
+      value,
+      our_count(session.slices, session.ours, dividend),
+      our_count(session.slices, session.ours, divisor),
+    )
+  }
+
+  (counters, task) = play(session)
+  counters.read(task, events).ratio(dividend, divisor)
+}
+
+// Every group can be read, and our task is charged for just its own cycles. Once those make up a
+// turn of each round, the group has been observed for a turn. Returns the number of rounds too.
+pub fn group_coverage(session: Session, group: Group) -> (juggler.Coverage, Size) {
+  require session.groups.has(group)
+
+  spec cycles = our_cycles(session.slices, session.ours)
+
+  claim succeeds or fails NeverFits
+  claim if succeeds {
+    result.0.task_cycles == cycles
+      and if cycles >= result.1 * session.turn_cycles {
+        result.0.observed_cycles >= session.turn_cycles
+      }
+  }
+
+  (counters, task) = play(session)
+  (counters.read(task, group.events).coverage, counters.round_count())
+}
+
+// Each task is added when it's first needed, so some are added while others are under way.
+fn play(session: Session) -> (Juggler, Task) fails NeverFits {
+  claim if succeeds {
+    is_planned_for(result.0, session) and has_run(result.0, result.1, session.slices, session.ours)
+  }
+
+  var counters = Juggler(session.groups, session.turn_cycles), tasks = List<Task>()
+  add_tasks(edit counters, edit tasks, session.ours)
+  ours = tasks[session.ours]
+  for at, slice in session.slices {
+    invariant is_planned_for(counters, session) and are_all_tasks(tasks, counters)
+    invariant ours.index == session.ours
+      and has_run(counters, ours, session.slices[..at], session.ours)
+
+    add_tasks(edit counters, edit tasks, slice.task)
+    counters.run(tasks[slice.task], slice.work)
+  }
+
+  (counters, ours)
+}
+
+fn add_tasks(edit counters: Juggler, edit tasks: List<Task>, last: Size) {
+  while tasks.size <= last { tasks.push(counters.add_task()) }
+}
+
+spec fn is_planned_for(counters: Juggler, session: Session) -> Bool {
+  counters.turn_length() == session.turn_cycles and every group in session.groups {
+    counters.can_read(group.events)
+      and if group.is_pinned {
+        every event in group.events { counters.always_counts(event) }
+      }
+  }
+}
+
+spec fn are_all_tasks(tasks: [Task], counters: Juggler) -> Bool {
+  tasks.size == counters.task_count()
+    and every at, task in tasks { task.index == at and counters.has_task(task) }
+}
+
+spec fn has_run(counters: Juggler, task: Task, slices: [Slice], ours: Size) -> Bool {
+  counters.has_task(task)
+    and counters.past(task).size == our_cycles(slices, ours)
+    and every event: Event {
+      happened(counters.past(task), event) == our_count(slices, ours, event)
+    }
+}
+
+spec fn our_count(slices: [Slice], ours: Size, event: Event) -> Int {
+  slices.sum(slice => if slice.task == ours { slice.work.count(event) } else { 0 })
+}
+
+spec fn our_cycles(slices: [Slice], ours: Size) -> Int {
+  slices.sum(slice => if slice.task == ours { slice.work.cycles } else { 0 })
 }

@@ -118,3 +118,19 @@ pub proof fn is_not_starved(cycles: [Cycle], rounds: [Round], events: [Event], t
     prove watched(cycles, rounds, events).size >= in_round(cycles, at).size
   }
 }
+
+// What wasn't watched can add nothing but what the processor could do in the missed cycles.
+pub proof fn misses_at_most(cycles: [Cycle], rounds: [Round], events: [Event], event: Event) {
+  spec seen = watched(cycles, rounds, events)
+
+  claim 0
+    <= happened(cycles, event) - happened(seen, event)
+    <= event.max_per_cycle * (cycles.size - seen.size)
+
+  decreases cycles.size
+
+  if cycles.last() is some(last) {
+    misses_at_most(cycles[..cycles.size - 1], rounds, events, event)
+    if 0 <= last.at < last.work.cycles { keeps_to_rate(last.work, event, last.at, last.at + 1) }
+  }
+}

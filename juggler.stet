@@ -65,7 +65,10 @@ pub type Juggler {
 pub fn Juggler.new(wanted: [Group], turn_cycles: TurnCycles = default_turn_cycles) -> Juggler
     fails NeverFits {
   claim if fails NeverFits(refused) { groups.can_never_fit(wanted, refused.index) }
-  claim if succeeds { result.turn_length() == turn_cycles }
+  claim if succeeds {
+    result.groups == wanted and result.turn_length() == turn_cycles
+  }
+
   claim if succeeds {
     result.task_count() == 0 and every group in wanted { result.can_read(group.events) }
   }
@@ -170,6 +173,8 @@ pub fn Juggler.read(self, task: Task, wanted: [Event]) -> Reading fails NotMeasu
 // Reads every group for the task.
 pub fn Juggler.report(self, task: Task) -> Report {
   require @has_task(task)
+
+  claim report.is_true_report(result, @past(task), @rounds, @groups)
 
   report.take_report(@accounts[task.index], @rounds, @groups)
 }

@@ -5,8 +5,9 @@ import ./account { Account }
 import ./events { Event }
 import ./figures { Total }
 import ./groups { Group }
+import ./history { Cycle, watched }
 import ./meter { Round }
-import ./reading { Reading, take_reading }
+import ./reading { Reading, is_true_reading, take_reading }
 
 pub data Report {
   // One for each group, in the order that the groups were given.
@@ -20,17 +21,41 @@ pub data Report {
 pub fn take_report(account: Account, rounds: [Round], groups: [Group]) -> Report {
   proved require account.has_true_tallies(rounds)
 
+  claim is_true_report(result, account.past, rounds, groups)
+
   readings = groups.map(group => take_reading(account, rounds, group.events))
-  throughout = Event.all
-    .filter(event => not readings.any(reading => is_exact_in(reading, event)))
-    .filter(event => groups.any(group => group.events.has(event)))
-    .map(event => take_reading(account, rounds, [event]))
-    .filter(reading => reading.coverage.is_complete())
+  var throughout = List<Reading>()
+  for at, event in Event.all {
+    invariant are_read_alone(
+      throughout,
+      left_out(Event.all[..at], account.past, rounds, groups),
+      account.past,
+      rounds,
+    )
+
+    if needs_own_reading(event, account, rounds, groups) {
+      throughout.push(take_reading(account, rounds, [event]))
+    }
+  }
+
   Report { readings, throughout }
 }
 
-fn is_exact_in(reading: Reading, event: Event) -> Bool {
-  reading.coverage.is_complete() and reading.counts.any(count => count.event == event)
+fn needs_own_reading(event: Event, account: Account, rounds: [Round], groups: [Group]) -> Bool {
+  proved require account.has_true_tallies(rounds)
+
+  claim result == is_left_out(event, account.past, rounds, groups)
+
+  cycles = account.cycles()
+  if account.observed_cycles(rounds, [event]) != cycles { return false }
+  var is_measured = false
+  for group in groups {
+    if not group.events.has(event) { continue }
+    if account.observed_cycles(rounds, group.events) == cycles { return false }
+    is_measured = true
+  }
+
+  is_measured
 }
 
 pub Report is Shown {
@@ -56,4 +81,41 @@ table kind(total: Total) -> Str {
   :exact(_)    => "exact"
   :estimate(_) => "estimate"
   :unobserved  => "none"
+}
+
+// It has each group's reading. Every measured event that was on for the whole run has an exact
+// total, either there or in one reading of its own, and no other event has a reading of its own.
+pub spec fn is_true_report(
+  report: Report,
+  past: [Cycle],
+  rounds: [Round],
+  groups: [Group],
+) -> Bool {
+  report.readings.size == groups.size
+    and (every at, group in groups {
+      is_true_reading(report.readings[at], past, rounds, group.events)
+    })
+    and are_read_alone(report.throughout, left_out(Event.all, past, rounds, groups), past, rounds)
+}
+
+spec fn are_read_alone(
+  readings: [Reading],
+  events: [Event],
+  past: [Cycle],
+  rounds: [Round],
+) -> Bool {
+  readings.size == events.size
+    and every at, event in events { is_true_reading(readings[at], past, rounds, [event]) }
+}
+
+spec fn left_out(events: [Event], past: [Cycle], rounds: [Round], groups: [Group]) -> [Event] {
+  events.filter(event => is_left_out(event, past, rounds, groups))
+}
+
+spec fn is_left_out(event: Event, past: [Cycle], rounds: [Round], groups: [Group]) -> Bool {
+  (any group in groups { group.events.has(event) })
+    and watched(past, rounds, [event]).size == past.size
+    and every group in groups {
+      if group.events.has(event) { watched(past, rounds, group.events).size < past.size }
+    }
 }

@@ -1,7 +1,7 @@
 // Compares the Juggler with a plain version, which has no counters to wrap and no alarm. It steps
 // through every cycle, and shares only the list of rounds with the real one.
 
-import random
+import random { Rng }
 
 // What a group has seen of one task.
 data Seen { cycles: Int = 0, counts: List<Int> }
@@ -29,26 +29,23 @@ fn run_plainly(
   }
 }
 
-test "every count is what a cycle-by-cycle version sees" {
-  turn_cycles = each(1, 1000, 8192, 50_000)
-  var rng = random.new(turn_cycles)
-  wanted = [
-    Group { events: [:micro_ops], is_pinned: true },
-    Group { events: [:instructions, :branches, :branch_misses] },
-    Group { events: [:instructions, :l3_reads, :l3_misses] },
-    Group { events: [:useful_prefetches, :prefetches] },
-    Group { events: [:instructions] },
-    Group { events: [:divides] },
-  ]
-
+// Runs random work on two tasks in both versions, and compares every group after each piece.
+// Returns the plain version's tasks.
+fn compare(
+  edit rng: Rng,
+  wanted: [Group],
+  turn_cycles: TurnCycles,
+  pieces: Int,
+  most_cycles: Int,
+) -> List<PlainTask> {
   var counters = Juggler(wanted, turn_cycles)
   schedule = counters.rounds.map(round => round.assignment.filter_map(event => event))
   tasks = [counters.add_task(), counters.add_task()]
   fresh = PlainTask { groups: wanted.map(group => Seen { counts: group.events.map(_ => 0) }) }
-  var plain = [fresh, fresh]
-  for _ in 0..30 {
+  var plain: List<PlainTask> = [fresh, fresh]
+  for _ in 0..pieces {
     who = rng.below(2)
-    cycles = rng.below(if rng.chance(0.5) { 20 } else { 60_000 })
+    cycles = rng.below(if rng.chance(0.5) { 20 } else { most_cycles })
     piece = Work(
       cycles,
       Event.all.map(event => (event, Size(rng.below(event.max_per_cycle * cycles + 1)))),
@@ -65,7 +62,41 @@ test "every count is what a cycle-by-cycle version sees" {
     }
   }
 
+  plain
+}
+
+test "every count is what a cycle-by-cycle version sees" {
+  turn_cycles = each(1, 1000, 8192, 50_000)
+  var rng = random.new(turn_cycles)
+  wanted = [
+    Group { events: [:micro_ops], is_pinned: true },
+    Group { events: [:instructions, :branches, :branch_misses] },
+    Group { events: [:instructions, :l3_reads, :l3_misses] },
+    Group { events: [:useful_prefetches, :prefetches] },
+    Group { events: [:instructions] },
+    Group { events: [:divides] },
+  ]
+
+  plain = compare(edit rng, wanted, turn_cycles, 30, 60_000)
+
   // The comparison would show little if nothing had wrapped, or some group had never been on.
   expect plain.all(task => task.groups[0].counts[0] > 3 * 65_536)
   expect plain.all(task => task.groups.all(seen => seen.cycles > 0))
+}
+
+test "any groups get what a cycle-by-cycle version sees" (seed: u64) {
+  var rng = random.new(seed), wanted = List<Group>()
+
+  // With few events, groups often overlap. They may also be empty, or name an event twice.
+  few = rng.sample(Event.all, 2 + rng.below(10))
+  for _ in 0..rng.below(10) {
+    wanted.push(Group {
+      events: List.filled_by(rng.below(5), _ => few[rng.below(few.size)]),
+      is_pinned: rng.chance(0.1),
+    })
+
+    _ = Juggler(wanted) catch _ { _ = wanted.pop() }
+  }
+
+  _ = compare(edit rng, wanted, [1, 2, 19, 500][rng.below(4)], 12, 2000)
 }

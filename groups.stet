@@ -31,7 +31,7 @@ pub fn admit(groups: [Group]) -> Assignment fails NeverFits {
       and every group in groups { matching.extended(result, group.events) is not none }
   }
 
-  claim if fails NeverFits(refused) { can_never_fit(groups, refused.index) }
+  claim if fails NeverFits(refused) { is_fair_refusal(refused, groups) }
 
   var pinned = all_idle
   for index, group in groups {
@@ -56,6 +56,15 @@ fn refusal(index: Size, group: Group) -> NeverFits {
     events: group.events,
     reason: if fits_by_itself { :beside_pinned } else { :by_itself },
   }
+}
+
+// It names a group that can never fit, and blames the pinned groups only if it would fit alone.
+pub spec fn is_fair_refusal(refused: NeverFits, groups: [Group]) -> Bool {
+  can_never_fit(groups, refused.index)
+    and refused.events == groups[refused.index].events
+    and (refused.reason == :beside_pinned) == any way: Assignment {
+      matching.is_allowed(way) and holds(way, groups[refused.index])
+    }
 }
 
 // No way of setting the counters counts this group and the pinned ones.

@@ -37,3 +37,16 @@ test "a group can share a pinned event's counter" {
   expect refusal_text([pinned([:instructions]), four]) == "admitted"
   expect admit([pinned([:stores]), four]) fails NeverFits { index: 1, .. }
 }
+
+test "a pinned group is named before a rotated one that's listed earlier" {
+  too_big = [Event.l3_misses, :useful_prefetches]
+  expect admit([rotated(too_big), pinned([:calls]), pinned(too_big)]) fails NeverFits {
+    index: 2,
+    ..,
+  }
+
+  expect admit([rotated([:calls]), rotated(too_big), rotated(too_big)]) fails NeverFits {
+    index: 1,
+    ..,
+  }
+}

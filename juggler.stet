@@ -57,6 +57,9 @@ pub type Juggler {
 }
   claim @rounds.size > 0 and every each in @accounts { each.is_for(@rounds) }
 
+  // No counter is ever given an event that it can't count.
+  claim every round in @rounds { matching.is_legal(round.assignment) }
+
   // Every task goes through the rounds in turn, and its tallies hold what really happened in them.
   claim every each in @accounts { each.is_on_schedule(@turn_cycles, @rounds.size) }
   claim every each in @accounts { each.has_true_tallies(@rounds) }
@@ -64,7 +67,11 @@ pub type Juggler {
 // Plans how the groups will share the counters, and refuses one that could never be counted.
 pub fn Juggler.new(wanted: [Group], turn_cycles: TurnCycles = default_turn_cycles) -> Juggler
     fails NeverFits {
-  claim if fails NeverFits(refused) { groups.can_never_fit(wanted, refused.index) }
+  claim if fails NeverFits(refused) { groups.is_fair_refusal(refused, wanted) }
+  claim if succeeds {
+    every index in 0..wanted.size { not groups.can_never_fit(wanted, index) }
+  }
+
   claim if succeeds {
     result.groups == wanted and result.turn_length() == turn_cycles
   }

@@ -4,7 +4,7 @@
 // each group's share of the time smaller.
 
 import ./events { Assignment, Event, counter_count }
-import ./groups { Group, NeverFits, admit, can_never_fit, holds, holds_pinned }
+import ./groups { Group, NeverFits, admit, holds, holds_pinned, is_fair_refusal }
 import ./matching
 
 pub fn plan(groups: [Group]) -> List<Assignment> fails NeverFits {
@@ -14,7 +14,7 @@ pub fn plan(groups: [Group]) -> List<Assignment> fails NeverFits {
       and every group in groups { has_round(result, group) }
   }
 
-  claim if fails NeverFits(refused) { can_never_fit(groups, refused.index) }
+  claim if fails NeverFits(refused) { is_fair_refusal(refused, groups) }
 
   pinned = admit(groups)
   hardest_first = groups.sorted_by(group => (-group.events.size, freedom(group)))

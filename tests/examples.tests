@@ -144,3 +144,10 @@ test "ratios are right for counts that have outgrown 32 bits" {
   expect reading.ratio(:instructions, :micro_ops) == :exact(0.4)
   expect reading.per_cycle(:micro_ops) == :exact(5.0)
 }
+
+test "a failure's message names its events" {
+  expect "{NotMeasured { events: [:loads, :divides] }}" == "not measured together: loads, divides"
+  expect "{NotInReading { event: :loads }}" == "the reading doesn't include loads"
+  expect "{juggler.TooFrequent { event: :loads }}"
+    == "the work has too many loads: the most is 2 in a cycle"
+}

@@ -55,6 +55,8 @@ pub fn Account.run(
   while done < work.cycles {
     invariant 0 <= done <= work.cycles and @is_for(rounds)
     invariant @has_true_tallies(rounds) and @is_on_schedule(turn_cycles, rounds.size)
+
+    // The task's past has grown by the part of the work that's done.
     invariant goes_on_with(old @past, @past, work, done)
     invariant every event: Event {
       happened(@past, event) == happened(old @past, event) + work.share(event, done)
@@ -62,6 +64,8 @@ pub fn Account.run(
 
     spec before = @tallies
     end = meter.measure(rounds[@round], work, done, turn_cycles - @turn_used, edit @tallies[@round])
+
+    // The cycles that were just measured join the past, and all fall within this round's turn.
     spec added = stretch(work, done, end, @round)
     prove every event: Event {
       happened(added, event) == work.share(event, end) - work.share(event, done)
@@ -126,7 +130,6 @@ pub fn Account.observed_count(self, rounds: [Round], events: [Event], event: Eve
   for index, round in rounds {
     invariant count == happened(watched(@past, rounds[..index], events), event)
 
-    proof watches_one_more(@past, rounds, events, index)
     if has_all(round.assignment, events) and round.assignment.find(event) is some(counter) {
       count += @tallies[index].counts[counter]
     }

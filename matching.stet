@@ -69,6 +69,7 @@ fn place(event: Event, edit assignment: Assignment, edit tried: Tried) -> Bool {
   }
 
   for counter in 0..counter_count {
+    // Each counter that has been tried so far led nowhere, and nothing has moved.
     invariant assignment == old assignment and is_dead_end(assignment, old tried, tried)
     invariant every c in 0..counter_count {
       if (old tried)[c] { tried[c] }

@@ -24,7 +24,6 @@ proof fn tallies_stay_true(
     is_true_tally(after[other], rounds[other], in_round(past + added, other))
   } by {
     history.joins_one_round(past, added, at, other)
-    cases other == at
   }
 }
 

@@ -8,11 +8,7 @@ pub proof fn stretch_adds_up(work: Work, start: Int, end: Int, round: Int, event
   claim happened(stretch(work, start, end, round), event)
     == work.share(event, end) - work.share(event, start)
 
-  if start < end {
-    stretch_adds_up(work, start, end - 1, round, event)
-    prove stretch(work, start, end, round)
-      == stretch(work, start, end - 1, round) + [Cycle { work, at: end - 1, round }]
-  }
+  if start < end { stretch_adds_up(work, start, end - 1, round, event) }
 }
 
 // Cycles that are all in one round add to that round's, and to no other's.
@@ -37,20 +33,6 @@ pub proof fn within_turn(cycles: Int, more: Int, turn_cycles: Int, round_count: 
     later == (if round + 1 == round_count { 0 } else { round + 1 })
       and (cycles + more) % turn_cycles == 0
   }
-
-  divides_as(cycles + more, turn_cycles, cycles / turn_cycles, cycles % turn_cycles + more)
-  turns = cycles / turn_cycles
-  divides_as(turns + 1, round_count, turns / round_count, turns % round_count + 1)
-}
-
-proof fn divides_as(number: Int, divisor: Int, quotient: Int, rest: Int) {
-  require divisor > 0, quotient >= 0, 0 <= rest <= divisor, number == quotient * divisor + rest
-
-  claim if rest < divisor {
-    number / divisor == quotient and number % divisor == rest
-  } else {
-    number / divisor == quotient + 1 and number % divisor == 0
-  }
 }
 
 pub proof fn keeps_taking_turns(
@@ -66,12 +48,6 @@ pub proof fn keeps_taking_turns(
   }
 
   claim takes_turns(before + added, turn_cycles, round_count)
-
-  prove every at in before.size..before.size + added.size {
-    round_after(at, turn_cycles, round_count) == round_after(before.size, turn_cycles, round_count)
-  } by {
-    within_turn(before.size, at - before.size, turn_cycles, round_count)
-  }
 }
 
 // A round has had a whole turn in each of the first laps.
@@ -92,15 +68,11 @@ proof fn has_turn_each_lap(
     turns = (laps - 1) * round_count + round
     start = turns * turn_cycles
     end = start + turn_cycles
-    prove 0 <= (laps - 1) * round_count * turn_cycles <= start and end <= cycles.size
     has_turn_each_lap(cycles[..start], turn_cycles, round_count, round, laps - 1)
-    prove every at in start..end { cycles[at].round == round } by {
-      divides_as(at, turn_cycles, turns, at - start)
-      divides_as(turns, round_count, laps - 1, round)
-    }
 
+    // This is the round's turn in the last of those laps.
+    prove every at in start..end { cycles[at].round == round }
     joins_one_round(cycles[..start], cycles[start..end], round, round)
-    prove cycles == cycles[..start] + cycles[start..end] + cycles[end..]
   }
 }
 
@@ -115,7 +87,6 @@ pub proof fn is_not_starved(cycles: [Cycle], rounds: [Round], events: [Event], t
 
   if rounds.find_where(round => counts_all(round, events)) is some(at) {
     has_turn_each_lap(cycles, turn_cycles, rounds.size, at, laps)
-    prove watched(cycles, rounds, events).size >= in_round(cycles, at).size
   }
 }
 

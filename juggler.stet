@@ -126,7 +126,8 @@ pub fn Juggler.run(edit self, task: Task, piece: Work) {
 
   // Every task is still good, and no other is charged for any of it.
   claim every each: Task { @has_task(each) == (old self).has_task(each) }
-  claim identical(@rounds, old @rounds) and @task_count() == (old self).task_count()
+  claim identical(self, Juggler { ..old self, meter: @meter, accounts: @accounts })
+  claim @task_count() == (old self).task_count()
   claim every other in 0..@accounts.size {
     other == task.index or identical(@accounts[other], (old @accounts)[other])
   }

@@ -29,3 +29,9 @@ test "groups that all fit at once are never rotated" (a: Event, b: Event, c: Eve
   if matching.extended(all_idle, [a, b, c, d]) is none { return }
   expect plan([alone(a), Group { events: [b, c] }, alone(d), Group { events: [d, a] }]).size == 1
 }
+
+test "groups that all fit at once aren't rotated, however many there are" {
+  groups =
+    List.filled(500, alone(:calls)) + [alone(:divides), alone(:page_walks), alone(:l3_misses)]
+  expect plan(groups).size == 1
+}

@@ -151,3 +151,24 @@ test "a failure's message names its events" {
   expect "{juggler.TooFrequent { event: :loads }}"
     == "the work has too many loads: the most is 2 in a cycle"
 }
+
+test "each of many rounds gets its own turn, and its own counts" {
+  // Each group takes all four counters, so it's alone in its round.
+  var groups = List<Group>()
+  for first in [Event.return_misses, :icache_misses, :itlb_misses, :fetch_stalls, :atomics] {
+    for second in [Event.divides, :calls, :float_ops, :vector_ops] {
+      for third in [Event.page_walks, :l2_misses, :dtlb_misses, :loads] {
+        groups.push(Group { events: [first, second, third, :l3_misses] })
+      }
+    }
+  }
+
+  var counters = Juggler(groups, turn_cycles: 100)
+  task = counters.add_task()
+  for turn in 0..80 { counters.run(task, Work(100, [(:l3_misses, turn)])) }
+  readings = groups.map(group => counters.read(task, group.events))
+  expect counters.round_count() == 80
+  expect readings.all(reading => reading.coverage.observed_cycles == 100)
+  expect readings.map(reading => reading.counts[3].observed).sorted()
+    == List.filled_by(80, turn => turn)
+}

@@ -51,3 +51,12 @@ test "tasks can be keys, and sort in the order that they were added" {
   added = List.filled_by(20, _ => counters.add_task())
   expect Set.of(added).size == 20 and added.is_sorted()
 }
+
+test "no two of many Jugglers give out the same task" {
+  firsts = List.filled_by(5000, _ => {
+    var counters = one_group()
+    counters.add_task()
+  })
+
+  expect Set.of(firsts).size == 5000
+}

@@ -112,7 +112,7 @@ pub spec fn is_quotient(ratio: Ratio, dividend: Int, divisor: Int, coverage: Cov
   }
 }
 
-pub spec fn is_float_quotient(value: F64, dividend: Int, divisor: Int) -> Bool {
+spec fn is_float_quotient(value: F64, dividend: Int, divisor: Int) -> Bool {
   divisor != 0 and identical(value, F64(dividend) / F64(divisor))
 }
 

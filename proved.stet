@@ -1,34 +1,38 @@
 // Laws about whole sessions, in terms of nothing but the work that a caller supplied. This file is
 // only here for its proofs, and users can't import it.
 
-import ./figures { is_float_quotient }
+import ./figures { is_quotient }
 import ./history { happened }
 import ./juggler {
-  Event, Group, Juggler, NeverFits, NotMeasured, Ratio, Task, Total, TurnCycles, Work,
+  Coverage, Event, Group, Juggler, NeverFits, NotMeasured, Ratio, Task, Total, TurnCycles, Work,
 }
 
 // Any number of tasks run slices of work, in any order. We follow the one that's numbered `ours`.
 pub data Session { groups: List<Group>, turn_cycles: TurnCycles, slices: List<Slice>, ours: Size }
 pub data Slice { task: Size, work: Work }
 
-// An exact total is what really happened in our task, and an estimate's bounds have that between
-// them. That's so whichever events are read, and whether or not they were rotated.
-pub fn any_total(session: Session, events: [Event], event: Event) -> Total {
+// A total that was observed throughout is exact, and is what really happened in our task. One that
+// was observed in part has that between its bounds. That's so whichever events are read, and
+// whether or not they were rotated.
+pub fn any_total(session: Session, events: [Event], event: Event) -> (Total, Coverage) {
   require events.has(event)
 
   spec truth = our_count(session.slices, session.ours, event)
+  spec cycles = our_cycles(session.slices, session.ours)
 
   claim succeeds or fails NeverFits or fails NotMeasured
   claim if succeeds {
-    match result {
-      :exact(total) => total == truth
-      :estimate(estimate) => estimate.at_least <= truth <= estimate.at_most
-      :unobserved => true
+    match result.0 {
+      :exact(total) => result.1.observed_cycles == cycles and total == truth
+      :estimate(estimate) =>
+        0 < result.1.observed_cycles < cycles and estimate.at_least <= truth <= estimate.at_most
+      :unobserved => 0 == result.1.observed_cycles < cycles
     }
   }
 
   (counters, task) = play(session)
-  counters.read(task, events).total(event)
+  reading = counters.read(task, events)
+  (reading.total(event), reading.coverage)
 }
 
 // A pinned event's total is always exact.
@@ -44,26 +48,35 @@ pub fn pinned_total(session: Session, group: Group, event: Event) -> Total {
   counters.read(task, group.events).total(event)
 }
 
-// An exact ratio is one true total over the other.
-pub fn any_ratio(session: Session, events: [Event], dividend: Event, divisor: Event) -> Ratio {
+// A ratio that was observed throughout is one true total over the other, and no other is exact.
+pub fn any_ratio(
+  session: Session,
+  events: [Event],
+  dividend: Event,
+  divisor: Event,
+) -> (Ratio, Coverage) {
   require events.has(dividend), events.has(divisor)
 
+  spec above = our_count(session.slices, session.ours, dividend)
+  spec below = our_count(session.slices, session.ours, divisor)
+
   claim succeeds or fails NeverFits or fails NotMeasured
-  claim if succeeds and result is :exact(value) {
-    is_float_quotient(
-      value,
-      our_count(session.slices, session.ours, dividend),
-      our_count(session.slices, session.ours, divisor),
-    )
+  claim if succeeds {
+    if result.1.observed_cycles == our_cycles(session.slices, session.ours) {
+      is_quotient(result.0, above, below, result.1)
+    } else {
+      result.0 is not :exact(_)
+    }
   }
 
   (counters, task) = play(session)
-  counters.read(task, events).ratio(dividend, divisor)
+  reading = counters.read(task, events)
+  (reading.ratio(dividend, divisor), reading.coverage)
 }
 
 // Every group can be read, and our task is charged for just its own cycles. Once those make up a
 // turn of each round, the group has been observed for a turn. Returns the number of rounds too.
-pub fn group_coverage(session: Session, group: Group) -> (juggler.Coverage, Size) {
+pub fn group_coverage(session: Session, group: Group) -> (Coverage, Size) {
   require session.groups.has(group)
 
   spec cycles = our_cycles(session.slices, session.ours)

@@ -1,0 +1,30 @@
+// The laws are about sessions that succeed, so these show that there are some, with each outcome.
+
+const cache = Group { events: [:l3_reads, :l3_misses] }
+const prefetch = Group { events: [:useful_prefetches] }
+const always = Group { events: [:instructions], is_pinned: true }
+
+// Task 1 ends within the first turn, and task 0 runs for two.
+fn following(ours: Size) -> Session {
+  work = Work(100, [(:instructions, 300), (:l3_reads, 40), (:l3_misses, 10)])
+  Session {
+    groups: [cache, prefetch, always],
+    turn_cycles: 100,
+    slices: [Slice { task: 0, work }, Slice { task: 1, work }, Slice { task: 0, work }],
+    ours,
+  }
+}
+
+test "a task that ends in its first turn has exact figures for that round" {
+  expect any_total(following(1), cache.events, :l3_misses).0 == :exact(10)
+  expect any_ratio(following(1), cache.events, :l3_misses, :l3_reads).0 == :exact(0.25)
+  expect any_total(following(1), prefetch.events, :useful_prefetches).0 == :unobserved
+}
+
+test "a task that runs for a lap has seen every group" {
+  expect any_total(following(0), cache.events, :l3_misses).0 is :estimate(guess)
+    and guess.value == 20
+  expect pinned_total(following(0), always, :instructions) == :exact(600)
+  expect group_coverage(following(0), prefetch)
+    == (Coverage { observed_cycles: 100, task_cycles: 200 }, 2)
+}

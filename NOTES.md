@@ -39,4 +39,5 @@
 - An empty group, an empty list of groups and work of no cycles are all accepted. A task that hasn't
   run has exact totals of 0.
 - A refusal names one group, by its index from 0. Pinned groups are checked first, in order.
+- A report's lines for the group `any` come last, in the data sheet's order.
 - A printed share of cycles is rounded down, so only a whole run shows as 100.0%.

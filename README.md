@@ -84,24 +84,44 @@ bench/main.stet measured these on one Xeon core, including the time to simulate 
 A task takes 40 bytes for each round, and keeps them as long as the Juggler lives.
 
 ## What's proved
-- A pinned event's total is exact, and is what really happened in that task, however the counters
-  wrap and however its work is mixed with another task's (proved.stet).
-- Between two readings, all the counters in use are credited with exactly what happened in the same
-  cycles.
-- A group is refused only if no setting of the counters could count it beside the pinned groups.
-  Otherwise it's whole in some round, and every round puts its events on counters that can count them.
-- Running one task changes no other task's counts. It always ends, and never allocates.
-- Given a count and its coverage, a total or a ratio is called exact only if every cycle was
-  observed, and has no number if none was. An estimated total is the count scaled to the nearest
-  whole number, and lies within its bounds.
+The claims judge each count against a record of every cycle that its task ran (history.stet), which
+only the proofs keep. proved.stet states the main results for whole sessions, with any number of
+tasks. The numbers are those of the rules in NOTES.md.
 
-These cover calls that return. Overflow of the 64-bit totals is checked at run time, and would take
-at least 2^60 cycles. A task from another Juggler is also caught at run time.
+- A reading's counts are just what happened in one set of the task's cycles: those in which all of
+  its events were on the counters. Its coverage is how many those were, and how many the task ran.
+  That's so for rotated groups too (1).
+- A total that was observed for the whole run is exact, and is what really happened in that task,
+  however the counters wrap and the tasks are mixed. A pinned event's always is (2).
+- A group is refused exactly when no setting of the counters could count it beside the pinned groups,
+  and the refusal blames those only if the group would fit alone. Every group that's accepted can be
+  read, and no counter is given an event that it can't count (3).
+- A total or a ratio is called exact only if every cycle was observed, and has no number if the task
+  ran and none was. An estimated total is the count scaled to the nearest whole number. Its bounds
+  are the count, and the count plus the event's top speed in each missed cycle, and the truth is
+  between them. A ratio is the floating-point quotient of its two counts (4).
+- Running work charges its task for all of it and for nothing else, and changes no other task's
+  counts (5). It always ends, and never allocates.
+- Each task takes the rounds in order, by its own cycles, so every group is observed for at least a
+  whole turn in each lap of them (6).
+- A report has each group's reading. It has one more for each measured event that was on for the
+  whole run though none of its groups was, and no others.
+
+The proofs cover calls that return. They take as given the data sheet in events.stet, and that work
+spreads its events evenly. They don't say how near an estimate is to the truth, beyond its bounds.
+
+## What's checked at run time
+- That a task is this Juggler's own (5). A task from another one gets through only if its random
+  stamp matches, which is one chance in 2^63. In a test of yours that has generated inputs, Stet
+  generates the stamps too, and they often match.
+- Overflow of the 64-bit totals, which would take at least 2^60 cycles.
 
 ## What's only tested
-- Adding up a rotated group's rounds: that its events cover the same cycles, that its coverage is
-  right, and that the truth is within its bounds. These are compared with a cycle-by-cycle version,
-  and tried on random sessions.
-- That every group gets its turn, and that groups which all fit at once are never rotated. The
+- The data sheet, against a second copy that's laid out by counter and by speed.
+- That tasks of different Jugglers get different stamps, and are refused.
+- That groups which all fit at once are never rotated, and who gets a round's spare counters. The
   packing is greedy, and may use more rounds than it has to.
-- The values of ratios, and all printed text.
+- Which group a refusal names, when several can't fit.
+- All printed text. Reports of random runs are compared with their readings.
+
+The proved counts are also compared with a cycle-by-cycle version, on random groups.

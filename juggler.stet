@@ -196,7 +196,7 @@ pub spec fn Juggler.task_count(self) -> Int { @accounts.size }
 pub spec fn Juggler.turn_length(self) -> Int { @turn_cycles }
 
 // How many times a task gets through all the rounds in this many cycles.
-pub spec fn Juggler.laps(self, cycles: Int) -> Int { cycles / (@round_count() * @turn_cycles) }
+pub spec fn Juggler.laps(self, cycles: Int) -> Int { cycles / (@rounds.size * @turn_cycles) }
 
 pub spec fn Juggler.can_read(self, wanted: [Event]) -> Bool {
   any round in @rounds {

@@ -75,3 +75,14 @@ test "a share of the cycles is never rounded up to the whole run" {
     "(99.9%)"
   )
 }
+
+test "a rare event's rate doesn't print like that of one that never happened" {
+  events = [Event.loads, :l3_misses, :page_walks]
+  var counters = Juggler([Group { events }])
+  task = counters.add_task()
+  counters.run(task, Work(100_000_000, [(:loads, 200_000_000), (:l3_misses, 4000)]))
+  reading = counters.read(task, events)
+  expect "{reading.ratio(:page_walks, :loads)}" == "0.0000"
+  expect "{reading.ratio(:l3_misses, :loads)}" == "0.0000200"
+  expect "{reading.per_cycle(:l3_misses)}" == "0.0000400"
+}

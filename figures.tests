@@ -1,3 +1,5 @@
+import random
+
 fn seen(observed_cycles: Int, task_cycles: Int) -> Coverage {
   Coverage { observed_cycles, task_cycles }
 }
@@ -34,4 +36,14 @@ test "a ratio says whether it's an estimate" {
   expect "{divided(1, 8, seen(8, 9))}" == "~0.1250"
   expect "{divided(1, 0, seen(8, 9))}" == "undefined"
   expect "{divided(0, 0, seen(0, 9))}" == "unobserved"
+}
+
+test "a printed ratio is within half a percent of its value, at any size" (seed: u64) {
+  var rng = random.new(seed)
+  dividend = rng.below(1 << rng.below(63))
+  divisor = 1 + rng.below(1 << rng.below(63))
+  value = F64(dividend) / F64(divisor)
+  printed = "{divided(dividend, divisor, seen(9, 9))}"
+  expect printed.to_float() is some(shown) and shown.is_near(value, value / 200.0)
+  expect "{divided(dividend, divisor, seen(8, 9))}" == "~{printed}"
 }

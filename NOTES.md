@@ -41,3 +41,5 @@
 - A refusal names one group, by its index from 0. Pinned groups are checked first, in order.
 - A report's lines for the group `any` come last, in the data sheet's order.
 - A printed share of cycles is rounded down, so only a whole run shows as 100.0%.
+- A printed ratio has four decimal places, or more if it needs them for three significant digits. So
+  only a count of 0 shows as 0.0000.

@@ -62,12 +62,19 @@ pub Total is Shown {
 pub Ratio is Shown {
   fn text(self) -> Text {
     match self {
-      :exact(value) => value.to_fixed(4)
-      :estimate(value) => "~{value.to_fixed(4)}"
+      :exact(value) => ratio_digits(value)
+      :estimate(value) => "~{ratio_digits(value)}"
       :undefined => "undefined"
       :unobserved => "unobserved"
     }
   }
+}
+
+// Four places, or as many more as it takes to show three significant digits. The upper limit is
+// to_fixed's, and no quotient of two counts comes near it.
+fn ratio_digits(value: F64) -> Text {
+  first_place = if value == 0.0 { 0.0 } else { -value.abs().log10().floor() }
+  value.to_fixed((first_place + 2.0).to_int_clamped(4, 100))
 }
 
 // The share is rounded down, so only a whole run is printed as 100%.

@@ -47,3 +47,9 @@ test "a printed ratio is within half a percent of its value, at any size" (seed:
   expect printed.to_float() is some(shown) and shown.is_near(value, value / 200.0)
   expect "{divided(dividend, divisor, seen(8, 9))}" == "~{printed}"
 }
+
+test "only a ratio below 0.01 gets more than four places" {
+  expect [0.0, 0.00999, 0.01, 1234.5].map(ratio_digits)
+    == ["0.0000", "0.00999", "0.0100", "1234.5000"]
+  expect "{divided(1, 1 << 62, seen(9, 9))}" == "0.000000000000000000217"
+}

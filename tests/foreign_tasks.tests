@@ -60,3 +60,12 @@ test "no two of many Jugglers give out the same task" {
 
   expect Set.of(firsts).size == 5000
 }
+
+// The parameter makes this a test with generated inputs, where Stet also chooses what some of
+// Random's calls return. A caller's own tests are where this mistake should come to light.
+test "a task from another Juggler is refused in a test with generated inputs" (cycles: u16) {
+  var a = one_group(), b = one_group()
+  a.run(a.add_task(), Work(cycles, []))
+  sim.allow_panics(1)
+  expect panics(:run, a, b.add_task())
+}

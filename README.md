@@ -112,8 +112,7 @@ spreads its events evenly. They don't say how near an estimate is to the truth, 
 
 ## What's checked at run time
 - That a task is this Juggler's own (5). A task from another one gets through only if its random
-  stamp matches, which is one chance in 2^63. In a test of yours that has generated inputs, Stet
-  generates the stamps too, and they often match.
+  stamp matches, which is one chance in 2^63.
 - Overflow of the 64-bit totals, which would take at least 2^60 cycles.
 
 ## What's only tested

@@ -5,6 +5,7 @@
 
 pub module
 
+import clock { random_id }
 import ./account { Account }
 import ./events
 import ./figures
@@ -101,7 +102,7 @@ pub fn Juggler.add_task(edit self) -> Task uses Random {
   claim @past(result).is_empty()
   claim identical(self, Juggler { ..old self, accounts: old @accounts + [@accounts[result.index]] })
 
-  task = Task { index: @accounts.size, stamp: Random.below(Int.max_value()) }
+  task = Task { index: @accounts.size, stamp: random_id(Int.max_value()) }
   @accounts.push(Account(@rounds, task.stamp))
   task
 }

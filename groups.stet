@@ -35,7 +35,7 @@ pub fn admit(groups: [Group]) -> Assignment fails NeverFits {
 
   var pinned = all_idle
   for index, group in groups {
-    invariant is_only_pinned(pinned, groups)
+    invariant is_only_pinned(pinned, groups[..index]) and holds_pinned(pinned, groups[..index])
 
     if group.is_pinned {
       pinned = matching.extended(pinned, group.events) else fail refusal(index, group)
@@ -61,10 +61,27 @@ fn refusal(index: Size, group: Group) -> NeverFits {
 // It names a group that can never fit, and blames the pinned groups only if it would fit alone.
 pub spec fn is_fair_refusal(refused: NeverFits, groups: [Group]) -> Bool {
   can_never_fit(groups, refused.index)
+    and is_to_blame(groups, refused.index)
     and refused.events == groups[refused.index].events
     and (refused.reason == :beside_pinned) == any way: Assignment {
       matching.is_allowed(way) and holds(way, groups[refused.index])
     }
+}
+
+// If the pinned groups clash, no group can fit beside them, however harmless. So the blame goes to
+// a group that can't join pinned groups which do fit: all of them, or if it's pinned, the earlier
+// ones.
+spec fn is_to_blame(groups: [Group], index: Size) -> Bool {
+  if index < groups.size and groups[index].is_pinned {
+    can_pin(groups[..index]) and not can_pin(groups[..index + 1])
+  } else {
+    can_pin(groups)
+  }
+}
+
+// Some way of setting the counters counts all the pinned groups.
+spec fn can_pin(groups: [Group]) -> Bool {
+  any way: Assignment { matching.is_allowed(way) and holds_pinned(way, groups) }
 }
 
 // No way of setting the counters counts this group and the pinned ones.

@@ -28,6 +28,16 @@ test "pinned groups have to fit together" {
   }
 }
 
+test "a harmless group isn't blamed when pinned groups clash" {
+  harmless = each(rotated([:loads]), pinned([:loads]))
+  expect admit([
+    harmless,
+    pinned([:icache_misses]),
+    pinned([:return_misses]),
+    harmless,
+  ]) fails NeverFits { index: 2, .. }
+}
+
 test "a pinned event moves to another counter to make room" {
   expect refusal_text([pinned([:instructions]), rotated([:icache_misses])]) == "admitted"
 }

@@ -28,6 +28,7 @@ pub fn admit(groups: [Group]) -> Assignment fails NeverFits {
   claim if succeeds {
     matching.is_legal(result)
       and holds_pinned(result, groups)
+      and is_only_pinned(result, groups)
       and every group in groups { matching.extended(result, group.events) is not none }
   }
 
@@ -89,6 +90,15 @@ pub spec fn can_never_fit(groups: [Group], index: Size) -> Bool {
   index < groups.size and every way: Assignment {
     not (matching.is_allowed(way) and holds_pinned(way, groups) and holds(way, groups[index]))
   }
+}
+
+// Some way of setting the counters counts every group.
+pub spec fn all_fit_at_once(groups: [Group]) -> Bool {
+  any way: Assignment { holds_all(way, groups) }
+}
+
+pub spec fn holds_all(way: Assignment, groups: [Group]) -> Bool {
+  matching.is_allowed(way) and every group in groups { holds(way, group) }
 }
 
 // Every event of the group has a counter.

@@ -89,6 +89,13 @@ pub fn Juggler.new(wanted: [Group], turn_cycles: TurnCycles = default_turn_cycle
     }
   }
 
+  // Groups aren't rotated unless they have to be, and a lap has no more turns than there are
+  // groups.
+  claim if succeeds {
+    result.rounds.size <= max(1, wanted.size)
+      and if groups.all_fit_at_once(wanted) { result.rounds.size == 1 }
+  }
+
   Juggler { groups: wanted, rounds: plan(wanted).map(assignment => Round(assignment)), turn_cycles }
 }
 

@@ -3,8 +3,12 @@
 // Finding the fewest rounds is a kind of bin packing, so this is greedy. A poor packing only makes
 // each group's share of the time smaller.
 
+part proofs/rounds
+
 import ./events { Assignment, Event, counter_count }
-import ./groups { Group, NeverFits, admit, holds, holds_pinned, is_fair_refusal }
+import ./groups {
+  Group, NeverFits, admit, all_fit_at_once, holds, holds_all, holds_pinned, is_fair_refusal,
+}
 import ./matching
 
 pub fn plan(groups: [Group]) -> List<Assignment> fails NeverFits {
@@ -12,6 +16,10 @@ pub fn plan(groups: [Group]) -> List<Assignment> fails NeverFits {
     result.size > 0
       and (every round in result { matching.is_legal(round) and holds_pinned(round, groups) })
       and every group in groups { has_round(result, group) }
+  }
+
+  claim if succeeds {
+    result.size <= max(1, groups.size) and if all_fit_at_once(groups) { result.size == 1 }
   }
 
   claim if fails NeverFits(refused) { is_fair_refusal(refused, groups) }
@@ -22,12 +30,29 @@ pub fn plan(groups: [Group]) -> List<Assignment> fails NeverFits {
   for index, group in hardest_first {
     invariant every at in 0..index { turns[at] > 0 }
     invariant every at in 0..turns.size {
-      turns[at] >= 0 and if turns[at] > 0 { has_round(rounds, hardest_first[at]) }
+      0 <= turns[at] <= index and if turns[at] > 0 { has_round(rounds, hardest_first[at]) }
+    }
+
+    invariant rounds.size <= index
+    invariant if all_fit_at_once(groups) and rounds.size > 0 {
+      rounds.size == 1 and every at in 0..turns.size { turns[at] > 0 }
     }
 
     if turns[index] > 0 { continue }
     opened = matching.extended(pinned, group.events) else panic("every group was admitted")
     round = filled(opened, hardest_first, turns)
+    prove every way: Assignment {
+      if holds_all(way, groups) {
+        every other in hardest_first { holds(round, other) }
+      }
+    } by {
+      if holds_all(way, groups) {
+        prove holds_all(way, hardest_first)
+        prove is_within(pinned, way)
+        prove is_within(opened, way)
+      }
+    }
+
     count_turn(edit turns, hardest_first, round)
     rounds.push(round)
   }
@@ -40,12 +65,30 @@ fn freedom(group: Group) -> Int { group.events.sum(event => event.counter_mask.c
 
 // Adds groups to the round until no more fit.
 fn filled(round: Assignment, groups: [Group], turns: [Int]) -> Assignment {
-  proved require matching.is_legal(round)
+  proved require matching.is_legal(round) and are_turns_of(turns, groups)
 
   claim builds_on(result, round)
+  claim every way: Assignment {
+    if holds_all(way, groups) and is_within(round, way) {
+      every group in groups { holds(result, group) }
+    }
+  }
 
   var grown = round
-  for _ in 0..counter_count { grown = with_neediest(grown, groups, turns) else break }
+  for added in 0..counter_count {
+    invariant builds_on(grown, round) and idle_count(grown) <= counter_count - added
+    invariant every way: Assignment {
+      if holds_all(way, groups) and is_within(round, way) { is_within(grown, way) }
+    }
+
+    grown = with_neediest(grown, groups, turns) else break
+  }
+
+  prove every way: Assignment {
+    if idle_count(grown) == 0 and is_within(grown, way) { is_within(way, grown) }
+  } by {
+    takes_more_counters(grown, way)
+  }
 
   grown
 }
@@ -53,13 +96,42 @@ fn filled(round: Assignment, groups: [Group], turns: [Int]) -> Assignment {
 // Adds the first of the groups that have had the fewest turns and still fit. So spare counters go
 // to groups that have no round yet, and after that to a second turn for some other group.
 fn with_neediest(round: Assignment, groups: [Group], turns: [Int]) -> Assignment? {
-  proved require matching.is_legal(round)
+  proved require matching.is_legal(round) and are_turns_of(turns, groups)
 
-  claim if result is some(grown) { builds_on(grown, round) }
+  claim if result is some(grown) {
+    builds_on(grown, round) and idle_count(grown) < idle_count(round)
+  }
+
+  claim every way: Assignment {
+    if holds_all(way, groups) and is_within(round, way) {
+      if result is some(grown) {
+        is_within(grown, way)
+      } else {
+        every group in groups { holds(round, group) }
+      }
+    }
+  }
+
+  prove every way: Assignment {
+    if is_within(round, way) and not is_within(way, round) { idle_count(way) < idle_count(round) }
+  } by {
+    takes_more_counters(round, way)
+  }
 
   if not round.has(none) { return none }
   var best: Assignment? = none, fewest = Int.max_value()
   for index, group in groups {
+    invariant if best is none { fewest == Int.max_value() }
+    invariant every way: Assignment {
+      if holds_all(way, groups) and is_within(round, way) {
+        if best is some(grown) {
+          is_within(grown, way)
+        } else {
+          every earlier in groups[..index] { holds(round, earlier) }
+        }
+      }
+    }
+
     if turns[index] >= fewest or has_all(round, group.events) { continue }
     best = matching.extended(round, group.events) else continue
     fewest = turns[index]
@@ -90,7 +162,12 @@ pub spec fn has_round(rounds: [Assignment], group: Group) -> Bool {
 }
 
 spec fn builds_on(grown: Assignment, round: Assignment) -> Bool {
-  matching.is_legal(grown) and every event: Event {
-    if matching.counts(round, event) { matching.counts(grown, event) }
+  matching.is_legal(grown) and is_within(round, grown)
+}
+
+// `way` counts every event that the round does.
+spec fn is_within(round: Assignment, way: Assignment) -> Bool {
+  every event: Event {
+    if matching.counts(round, event) { matching.counts(way, event) }
   }
 }

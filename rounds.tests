@@ -1,3 +1,4 @@
+import random
 import ./events { all_idle }
 
 fn alone(event: Event) -> Group { Group { events: [event] } }
@@ -28,6 +29,17 @@ test "with nothing to measure, there's one idle round" {
 test "groups that all fit at once are never rotated" (a: Event, b: Event, c: Event, d: Event) {
   if matching.extended(all_idle, [a, b, c, d]) is none { return }
   expect plan([alone(a), Group { events: [b, c] }, alone(d), Group { events: [d, a] }]).size == 1
+}
+
+test "groups that all fit at once aren't rotated, whichever are pinned or empty" (seed: u64) {
+  var rng = random.new(seed), four = rng.sample(Event.all, 4)
+  while matching.extended(all_idle, four) is none { four = rng.sample(Event.all, 4) }
+  groups = List.filled_by(rng.below(8), _ => Group {
+    events: List.filled_by(rng.below(3), _ => four[rng.below(4)]),
+    is_pinned: rng.chance(0.2),
+  })
+
+  expect plan(groups).size == 1
 }
 
 test "groups that all fit at once aren't rotated, however many there are" {

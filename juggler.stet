@@ -68,6 +68,10 @@ pub type Juggler {
 // Plans how the groups will share the counters, and refuses one that could never be counted.
 pub fn Juggler.new(wanted: [Group], turn_cycles: TurnCycles = default_turn_cycles) -> Juggler
     fails NeverFits {
+  // The only recursion is the matching's, which goes a level deeper for each counter.
+  claim never panics except ["deep recursion"]
+  claim terminates
+
   claim if fails NeverFits(refused) { groups.is_fair_refusal(refused, wanted) }
   claim if succeeds {
     every index in 0..wanted.size { not groups.can_never_fit(wanted, index) }

@@ -18,6 +18,7 @@ pub TooFrequent is Shown {
 
 // An event that's left out doesn't happen, and one that's listed twice has its counts added.
 pub fn Work.new(cycles: Size, counts: [(Event, Size)]) -> Work fails TooFrequent {
+  claim never panics
   claim if fails TooFrequent(refused) {
     listed(counts, refused.event) > refused.event.max_per_cycle * cycles
   }

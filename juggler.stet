@@ -153,6 +153,7 @@ pub fn Juggler.read(self, task: Task, wanted: [Event]) -> Reading fails NotMeasu
   require @has_task(task)
 
   claim succeeds == @can_read(wanted)
+  claim if fails NotMeasured(refused) { refused.events == wanted }
   claim if succeeds {
     reading.is_true_reading(result, @past(task), @rounds, wanted)
   }

@@ -58,6 +58,10 @@ pub fn Reading.total(self, event: Event) -> Total fails NotInReading {
 // How often one event happened for each time that the other did.
 pub fn Reading.ratio(self, dividend: Event, divisor: Event) -> Ratio fails NotInReading {
   claim succeeds == (@has(dividend) and @has(divisor))
+  claim if fails NotInReading(missing) {
+    missing.event == if @has(dividend) { divisor } else { dividend }
+  }
+
   claim if succeeds {
     is_quotient(result, @count_of(dividend), @count_of(divisor), @coverage)
   }

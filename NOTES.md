@@ -12,6 +12,12 @@
   figures still cover only the cycles in which that whole group was on, so two groups may give
   different estimates of one event. That's so even if the event itself was on for the whole run. Its
   exact total is then in a reading of that event alone, and on a line of its own in the report.
+- **Which wins when rules 1 and 2 meet?** Rule 1 does. If a pinned event is read along with a rotated
+  one, its total there is an estimate, or even unobserved, though it was counted throughout. The
+  alternative is an exact total there too, and then a group's totals would cover different cycles.
+- **Should the turns vary?** They have one length and one order, so runs repeat and rule 6 is simple.
+  But a loop that lasts just one lap skews its estimates however long it runs, and tasks that are
+  shorter than a lap all miss the same groups. The alternative is random turns and a random first round.
 - **What if a task is given to the wrong Juggler?** That's a caller's mistake, so the call panics
   before it changes anything. Two Jugglers can be equal in every way, so each task gets a random
   stamp. The price is that a program has to grant the package `Random`.
@@ -19,7 +25,8 @@
 ## Rules that must always hold
 1. The events of one group are counted over exactly the same cycles.
 2. An event that was counted for a task's whole run is exact, however often its counter wrapped and
-   however often the task was switched out.
+   however often the task was switched out. That total is in a reading of the event alone, and in the
+   report.
 3. A group that can never fit is refused at the start, and a group that can fit is never refused.
 4. A figure is called exact only if it was observed for the whole run. An estimate says how long it
    was observed, and what was never observed gets no number.

@@ -61,11 +61,12 @@ A `Reading` has the `coverage` (cycles observed, and cycles run), the unscaled `
 | Call | Its answer |
 |-|-|
 | `total(event)` | `:exact(n)`, `:estimate(e)` or `:unobserved`. An estimate has a `value`, and the bounds `at_least` and `at_most`. |
-| `ratio(a, b)`, `per_cycle(event)` | `:exact(x)`, `:estimate(x)`, `:unobserved`, or `:undefined` if the divisor was 0 |
+| `ratio(a, b)`, `per_cycle(event)` | `:exact(x)`, `:estimate(x)`, `:unobserved`, or `:undefined` if the divisor was 0 in the observed cycles |
 
 An estimate supposes that the task behaved the same while its group was off. A burst, or a loop that
 keeps step with the rotation, can fool it. Its bounds suppose only the processor's top speed, so they
-always hold, and are wide. Pin a group if you need its exact totals.
+always hold, and are wide. Pin a group if you need its exact totals, and read it by itself: a reading
+that also has a rotated event covers only that event's cycles.
 
 events.stet lists the thirty events, the counters that each can use and its top speed.
 
@@ -81,7 +82,8 @@ bench/main.stet measured these on one Xeon core, including the time to simulate 
 | Planning thirty groups | 0.02 ms |
 | Planning all 26,658 groups that can fit | 2 s |
 
-A task takes 40 bytes for each round, and keeps them as long as the Juggler lives.
+A task takes 40 bytes for each round, and keeps them as long as the Juggler lives. A reading looks at
+every round, so a report takes 0.02 ms for thirty groups, and about 12 s for all 26,658.
 
 ## What's proved
 The claims judge each count against a record of every cycle that its task ran (history.stet), which
@@ -92,10 +94,15 @@ tasks. The numbers are those of the rules in NOTES.md.
   its events were on the counters. Its coverage is how many those were, and how many the task ran.
   That's so for rotated groups too (1).
 - A total that was observed for the whole run is exact, and is what really happened in that task,
-  however the counters wrap and the tasks are mixed. A pinned event's always is (2).
+  however the counters wrap and the tasks are mixed. Every total in a pinned group's own reading
+  is (2).
 - A group is refused exactly when no setting of the counters could count it beside the pinned groups,
-  and the refusal blames those only if the group would fit alone. Every group that's accepted can be
-  read, and no counter is given an event that it can't count (3).
+  and the refusal blames those only if the group would fit alone. If the pinned groups clash, it
+  names the first that can't join the earlier ones. Every group that's accepted can be read, and no
+  counter is given an event that it can't count (3).
+- Groups that all fit at once are never rotated, and there are never more rounds than groups, apart
+  from one for an empty list. Planning ends, and neither it nor making a `Work` panics, unless memory
+  or the stack runs out.
 - A total or a ratio is called exact only if every cycle was observed, and has no number if the task
   ran and none was. An estimated total is the count scaled to the nearest whole number. Its bounds
   are the count, and the count plus the event's top speed in each missed cycle, and the truth is
@@ -107,8 +114,9 @@ tasks. The numbers are those of the rules in NOTES.md.
 - A report has each group's reading. It has one more for each measured event that was on for the
   whole run though none of its groups was, and no others.
 
-The proofs cover calls that return. They take as given the data sheet in events.stet, and that work
-spreads its events evenly. They don't say how near an estimate is to the truth, beyond its bounds.
+Otherwise the proofs cover just the calls that return. They take as given the data sheet in
+events.stet, and that work spreads its events evenly. They don't say how near an estimate is to the
+truth, beyond its bounds.
 
 ## What's checked at run time
 - That a task is this Juggler's own (5). A task from another one gets through only if its random
@@ -118,9 +126,10 @@ spreads its events evenly. They don't say how near an estimate is to the truth, 
 ## What's only tested
 - The data sheet, against a second copy that's laid out by counter and by speed.
 - That tasks of different Jugglers get different stamps, and are refused.
-- That groups which all fit at once are never rotated, and who gets a round's spare counters. The
-  packing is greedy, and may use more rounds than it has to.
-- Which group a refusal names, when several can't fit.
-- All printed text. Reports of random runs are compared with their readings.
+- That running, reading and reporting don't panic except on a foreign task or an overflow.
+- Who gets a round's spare counters. The packing is greedy, and may use more rounds than it has to.
+- Which group a refusal names, when several that aren't pinned can't fit.
+- All printed text. Reports of random runs are compared with their readings, and printed ratios of
+  every size with their values.
 
 The proved counts are also compared with a cycle-by-cycle version, on random groups.

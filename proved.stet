@@ -35,7 +35,7 @@ pub fn any_total(session: Session, events: [Event], event: Event) -> (Total, Cov
   (reading.total(event), reading.coverage)
 }
 
-// A pinned event's total is always exact.
+// Every total in a pinned group's own reading is exact.
 pub fn pinned_total(session: Session, group: Group, event: Event) -> Total {
   require session.groups.has(group), group.is_pinned, group.events.has(event)
 

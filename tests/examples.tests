@@ -172,3 +172,29 @@ test "each of many rounds gets its own turn, and its own counts" {
   expect readings.map(reading => reading.counts[3].observed).sorted()
     == List.filled_by(80, turn => turn)
 }
+
+// These show what the open questions in NOTES.md are about.
+
+test "a pinned event that's read with rotated ones keeps to their cycles" {
+  var counters = Juggler(three_groups(), turn_cycles: 1000)
+  task = counters.add_task()
+  mixed = [Event.instructions, :useful_prefetches]
+  counters.run(task, Work(1000, [(:instructions, 3000)]))
+  expect counters.read(task, mixed).total(:instructions) == :unobserved
+
+  counters.run(task, Work(1000, [(:instructions, 100)]))
+  expect counters.read(task, mixed).total(:instructions)
+    == :estimate(Estimate { value: 200, at_least: 100, at_most: 4100 })
+  expect counters.read(task, [:instructions]).total(:instructions) == :exact(3100)
+}
+
+test "a loop that keeps step with the rotation fools the estimates, however long it runs" {
+  var counters = Juggler(three_groups(), turn_cycles: 1000)
+  task = counters.add_task()
+  lap = Work(2000, [(:l3_reads, 1), (:l3_misses, 1), (:useful_prefetches, 1)])
+  for _ in 0..500 { counters.run(task, lap) }
+  cache = counters.read(task, [:l3_reads, :l3_misses])
+  expect "{cache.total(:l3_misses)}" == "~0"
+  expect cache.ratio(:l3_misses, :l3_reads) == :undefined
+  expect "{counters.read(task, [:useful_prefetches]).total(:useful_prefetches)}" == "~1,000"
+}

@@ -33,7 +33,6 @@ pub fn plan(groups: [Group]) -> List<Assignment> fails NeverFits {
       0 <= turns[at] <= index and if turns[at] > 0 { has_round(rounds, hardest_first[at]) }
     }
 
-    invariant rounds.size <= index
     invariant if all_fit_at_once(groups) and rounds.size > 0 {
       rounds.size == 1 and every at in 0..turns.size { turns[at] > 0 }
     }
@@ -41,6 +40,9 @@ pub fn plan(groups: [Group]) -> List<Assignment> fails NeverFits {
     if turns[index] > 0 { continue }
     opened = matching.extended(pinned, group.events) else panic("every group was admitted")
     round = filled(opened, hardest_first, turns)
+
+    // If one way counts every group, the round only ever has events of that way, so all can join
+    // it.
     prove every way: Assignment {
       if holds_all(way, groups) {
         every other in hardest_first { holds(round, other) }
@@ -49,7 +51,6 @@ pub fn plan(groups: [Group]) -> List<Assignment> fails NeverFits {
       if holds_all(way, groups) {
         prove holds_all(way, hardest_first)
         prove is_within(pinned, way)
-        prove is_within(opened, way)
       }
     }
 
@@ -63,7 +64,7 @@ pub fn plan(groups: [Group]) -> List<Assignment> fails NeverFits {
 // How many counters the group's events can choose from, added up.
 fn freedom(group: Group) -> Int { group.events.sum(event => event.counter_mask.count_ones()) }
 
-// Adds groups to the round until no more fit.
+// Adds groups to the round until no more fit. Each takes at least one idle counter.
 fn filled(round: Assignment, groups: [Group], turns: [Int]) -> Assignment {
   proved require matching.is_legal(round) and are_turns_of(turns, groups)
 

@@ -39,6 +39,18 @@ pub fn admit(groups: [Group]) -> Assignment fails NeverFits {
     invariant is_only_pinned(pinned, groups[..index]) and holds_pinned(pinned, groups[..index])
 
     if group.is_pinned {
+      // Any way of counting the pinned groups up to this one would extend what's pinned so far.
+      prove every way: Assignment {
+        if matching.is_allowed(way) and holds_pinned(way, groups[..index + 1]) {
+          matching.is_extension(way, pinned, group.events)
+        }
+      }
+
+      // A way of counting them all would be one of those.
+      prove every way: Assignment {
+        if holds_pinned(way, groups) { holds_pinned(way, groups[..index + 1]) }
+      }
+
       pinned = matching.extended(pinned, group.events) else fail refusal(index, group)
     }
   }

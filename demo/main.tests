@@ -13,3 +13,48 @@ test "the demo shows an exact total, an estimate, a gap and a refusal" {
   expect lines.has("script 15,808 1.9760 unobserved unobserved 51 0 (0.0%)")
   expect lines.any(line => line.starts_with("Refused: group 0 (l3_misses, useful_prefetches)"))
 }
+
+test "a burst of cache misses that comes every lap or two is estimated well" {
+  (quiet_cycles, observed_cycles) = each((110_084, 100_070_000), (230_168, 200_140_000))
+  var counters = Juggler(groups)
+  task = counters.add_task()
+  burst = Work(10_000, [(:l3_misses, 5000)])
+  quiet = Work(quiet_cycles, [(:l3_misses, 50)])
+  for _ in 0..10_000 {
+    counters.run(task, burst)
+    counters.run(task, quiet)
+  }
+
+  truth = 50_500_000
+  reading = counters.read(task, [:l3_misses])
+  expect counters.round_count() == 12
+  expect reading.coverage.observed_cycles == observed_cycles
+  expect reading.total(:l3_misses) is :estimate(guess)
+    and (guess.value - truth).abs() <= truth * 15 / 100
+}
+
+test "tasks that are shorter than a turn see every group between them" {
+  var counters = Juggler(groups)
+  tasks = List.filled_by(1200, _ => counters.add_task())
+  work = Work(8000, [(:instructions, 16_000)])
+  for task in tasks {
+    counters.run(task, work)
+    expect counters.read(task, [:instructions]).total(:instructions) == :exact(16_000)
+  }
+
+  for group in groups {
+    var observers = 0
+    for task in tasks {
+      reading = counters.read(task, group.events)
+      is_observed = reading.coverage.observed_cycles > 0
+      observers += Int(is_observed)
+      for event in group.events {
+        expect reading.total(event)
+          == if is_observed { :exact(work.count(event)) } else { :unobserved }
+      }
+    }
+
+    expect observers >= 60
+    if group.events == [:l3_reads, :l3_misses] { expect observers <= 140 }
+  }
+}

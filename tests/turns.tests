@@ -1,6 +1,7 @@
 // The order of the turns, as a caller sees it.
 
 import juggler { Coverage, Event, Group, Juggler, Task, Work }
+import random
 
 // Both need counter 3, so they take turns.
 const rivals: List<Group> = [Group { events: [:l3_misses] }, Group { events: [:useful_prefetches] }]
@@ -25,5 +26,79 @@ test "a loop that lasts just one lap is estimated well" {
     reading = counters.read(task, [event])
     expect reading.coverage == Coverage { observed_cycles: 1_000_000, task_cycles: 2_000_000 }
     expect reading.total(event) is :estimate(guess) and 475_000 <= guess.value <= 525_000
+  }
+}
+
+// Each group takes all four counters, so it's alone in its round.
+fn loners(count: Size) -> List<Group> {
+  Event.all
+    .filter(event => event.can_use(0))[..count]
+    .map(event => Group { events: [event, :divides, :page_walks, :l3_misses] })
+}
+
+// In each lap a group counts from 0 to `turn_cycles` misses. If laps are independent and fair, then
+// by Hoeffding's inequality its total strays past this tolerance less than once in 10^13 times.
+test "no loop keeps step with the turns, whatever its length and its burst" (seed: Int) {
+  var rng = random.new(seed)
+  groups = loners(rng.between(2, 6))
+  turn_cycles = rng.between(1, 50)
+  var counters = Juggler(groups, turn_cycles)
+  task = counters.add_task()
+
+  // Lengths that go evenly into a few laps are the likeliest to keep step.
+  lap_cycles = groups.size * turn_cycles
+  period = (lap_cycles * rng.between(1, 3)).ceil_div(rng.between(1, 3))
+  busy = rng.between(1, period)
+  lead = rng.between(0, period - busy)
+  pieces = [Work(lead, []), Work(busy, [(:l3_misses, busy)]), Work(period - lead - busy, [])]
+  laps = 2500
+  times = laps * lap_cycles / period
+  for _ in 0..times {
+    for piece in pieces { counters.run(task, piece) }
+  }
+
+  counters.run(task, Work(laps * lap_cycles - times * period, []))
+  for group in groups {
+    expect counters.read(task, group.events).total(:l3_misses) is :estimate(guess)
+      and (guess.value - times * busy).abs() <= 4 * laps.isqrt() * lap_cycles
+  }
+}
+
+// Adds a task to a Juggler of loners whose turns last one cycle, and returns the index of the group
+// that has each of its first turns.
+fn first_turns(edit counters: Juggler, groups: [Group], count: Size) -> List<Int> {
+  task = counters.add_task()
+  cycle = Work(1, [])
+  var seen = List.filled(groups.size, 0)
+  List.filled_by(count, _ => {
+    counters.run(task, cycle)
+    for index, group in groups {
+      if counters.read(task, group.events).coverage.observed_cycles > seen[index] {
+        seen[index] += 1
+        return index
+      }
+    }
+
+    panic("no group had the turn")
+  })
+}
+
+// The turns are those of the first three laps of three tasks in a row. The tolerance is more than
+// five standard deviations.
+test "any round is as likely as another to get a turn, whoever had one in another lap or task" {
+  groups = loners(each(2, 3, 4))
+  var counters = Juggler(groups, turn_cycles: 1)
+  samples = List.filled_by(
+    2000,
+    _ => [0, 1, 2].flat_map(_ => first_turns(edit counters, groups, 3 * groups.size)),
+  )
+
+  expected = samples.size / (groups.size * groups.size)
+  for later in 0..samples[0].size {
+    for earlier in 0..later - later % groups.size {
+      var pairs = List.filled(groups.size * groups.size, 0)
+      for turns in samples { pairs[turns[earlier] * groups.size + turns[later]] += 1 }
+      for count in pairs { expect (count - expected).abs() <= 5 * expected.isqrt() }
+    }
   }
 }

@@ -10,6 +10,7 @@ import ./history {
   Cycle, goes_on_with, happened, in_round, round_after, stretch, takes_turns, watched,
 }
 import ./meter { Meter, Round, Tally }
+import ./rotation { Rotation }
 import ./rounds { has_all }
 import ./work { Work }
 
@@ -21,19 +22,21 @@ pub type TurnCycles = Int where it >= 1
 pub type Account {
   pub readonly stamp: Int,
   tallies: List<Tally>,
-  round: Size = 0,
+  round: Size,
   turn_used: Int = 0,
+  rotation: Rotation,
   pub readonly past: ProofOnly<List<Cycle>> = proof_only([]),
 }
 
-pub fn Account.new(rounds: [Round], stamp: Int) -> Account {
+pub fn Account.new(rounds: [Round], stamp: Int, take rotation: Rotation) -> Account {
   claim result.stamp == stamp and result.past.is_empty() and result.has_true_tallies(rounds)
   claim every turn_cycles: TurnCycles { result.is_on_schedule(turn_cycles, rounds.size) }
 
-  Account { stamp, tallies: List.filled(rounds.size, Tally {}) }
+  round = rotation.draw()
+  Account { stamp, tallies: List.filled(rounds.size, Tally {}), round, rotation }
 }
 
-// Runs all of the work, and moves on to the next round each time that a turn is used up.
+// Runs all of the work, and draws the next round each time that a turn is used up.
 pub fn Account.run(
   edit self,
   edit meter: Meter,
@@ -81,7 +84,7 @@ pub fn Account.run(
     done = end
     if @turn_used == turn_cycles {
       @turn_used = 0
-      @round = if @round + 1 == rounds.size { 0 } else { @round + 1 }
+      @round = @rotation.draw()
     }
   }
 }

@@ -15,6 +15,7 @@ import ./matching
 import ./meter { Meter, Round }
 import ./reading
 import ./report
+import ./rotation { Rotation }
 import ./rounds { has_all, plan }
 import ./work
 
@@ -53,6 +54,7 @@ pub type Juggler {
   groups: List<Group>,
   rounds: List<Round>,
   turn_cycles: TurnCycles,
+  seed: Int,
   meter: Meter = Meter(),
   accounts: List<Account> = [],
 }
@@ -65,9 +67,13 @@ pub type Juggler {
   claim every each in @accounts { each.is_on_schedule(@turn_cycles, @rounds.size) }
   claim every each in @accounts { each.has_true_tallies(@rounds) }
 
-// Plans how the groups will share the counters, and refuses one that could never be counted.
-pub fn Juggler.new(wanted: [Group], turn_cycles: TurnCycles = default_turn_cycles) -> Juggler
-    fails NeverFits {
+// Plans how the groups will share the counters, and refuses one that could never be counted. The
+// seed decides the order of the turns, so the same one gives the same figures in every run.
+pub fn Juggler.new(
+  wanted: [Group],
+  turn_cycles: TurnCycles = default_turn_cycles,
+  seed: Int = 0,
+) -> Juggler fails NeverFits {
   // The only recursion is the matching's, which goes a level deeper for each counter.
   claim never panics except ["deep recursion"]
   claim terminates
@@ -100,7 +106,12 @@ pub fn Juggler.new(wanted: [Group], turn_cycles: TurnCycles = default_turn_cycle
       and if groups.all_fit_at_once(wanted) { result.rounds.size == 1 }
   }
 
-  Juggler { groups: wanted, rounds: plan(wanted).map(assignment => Round(assignment)), turn_cycles }
+  Juggler {
+    groups: wanted,
+    rounds: plan(wanted).map(assignment => Round(assignment)),
+    turn_cycles,
+    seed,
+  }
 }
 
 // A task has seen every group once it has run for this many turns. If it's 1, nothing is rotated
@@ -114,7 +125,7 @@ pub fn Juggler.add_task(edit self) -> Task uses Random {
   claim identical(self, Juggler { ..old self, accounts: old @accounts + [@accounts[result.index]] })
 
   task = Task { index: @accounts.size, stamp: random_id(Int.max_value()) }
-  @accounts.push(Account(@rounds, task.stamp))
+  @accounts.push(Account(@rounds, task.stamp, Rotation(@rounds.size, @seed, task.index)))
   task
 }
 

@@ -1,21 +1,24 @@
 // Compares the Juggler with a plain version, which has no counters to wrap and no alarm. It steps
-// through every cycle, and shares only the list of rounds with the real one.
+// through every cycle, shuffles a whole lap at once, and shares only the list of rounds with the
+// real one.
 
 import random { Rng }
 
 // What a group has seen of one task.
 data Seen { cycles: Int = 0, counts: List<Int> }
-data PlainTask { cycles: Int = 0, groups: List<Seen> }
 
-fn run_plainly(
-  edit task: PlainTask,
-  wanted: [Group],
-  schedule: [List<Event>],
-  turn_cycles: Int,
-  piece: Work,
-) {
+// `lap` has the events of each round, in the order of the task's current lap.
+data PlainTask { cycles: Int = 0, groups: List<Seen>, lap: List<List<Event>>, rng: Rng }
+
+fn run_plainly(edit task: PlainTask, wanted: [Group], turn_cycles: Int, piece: Work) {
   for cycle in 0..piece.cycles {
-    on_counters = schedule[task.cycles / turn_cycles % schedule.size]
+    if task.cycles % (task.lap.size * turn_cycles) == 0 {
+      for place in 0..task.lap.size {
+        task.lap.swap(place, task.rng.between(place, task.lap.size - 1))
+      }
+    }
+
+    on_counters = task.lap[task.cycles / turn_cycles % task.lap.size]
     task.cycles += 1
     for index, group in wanted {
       if not group.events.all(event => on_counters.has(event)) { continue }
@@ -38,11 +41,13 @@ fn compare(
   pieces: Int,
   most_cycles: Int,
 ) -> List<PlainTask> {
-  var counters = Juggler(wanted, turn_cycles)
-  schedule = counters.rounds.map(round => round.assignment.filter_map(event => event))
+  seed = Int.wrap(rng.next())
+  var counters = Juggler(wanted, turn_cycles, seed)
+  lap = counters.rounds.map(round => round.assignment.filter_map(event => event))
   tasks = [counters.add_task(), counters.add_task()]
-  fresh = PlainTask { groups: wanted.map(group => Seen { counts: group.events.map(_ => 0) }) }
-  var plain: List<PlainTask> = [fresh, fresh]
+  unseen = wanted.map(group => Seen { counts: group.events.map(_ => 0) })
+  var plain =
+    tasks.map(task => PlainTask { groups: unseen, lap, rng: random.stream(seed, task.index) })
   for _ in 0..pieces {
     who = rng.below(2)
     cycles = rng.below(if rng.chance(0.5) { 20 } else { most_cycles })
@@ -51,7 +56,7 @@ fn compare(
       Event.all.map(event => (event, Size(rng.below(event.max_per_cycle * cycles + 1)))),
     )
     counters.run(tasks[who], piece)
-    run_plainly(edit plain[who], wanted, schedule, turn_cycles, piece)
+    run_plainly(edit plain[who], wanted, turn_cycles, piece)
     for index, group in wanted {
       found = counters.read(tasks[who], group.events)
       expect found.coverage.task_cycles == plain[who].cycles

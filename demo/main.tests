@@ -9,7 +9,7 @@ test "the demo shows an exact total, an estimate, a gap and a refusal" {
   code = with Console = edit stdout, Log = FakeLog.new() { main() }
   expect code == 0
   lines = stdout.out.utf8_lossy().lines().map(line => line.words().list().join(" "))
-  expect lines.has("solver 278,904,150 2.4960 ~0.3186 ~211,838 211,814 9,308,994 (8.3%)")
+  expect lines.has("solver 278,904,150 2.4960 ~0.3188 ~211,895 211,814 9,306,510 (8.3%)")
   expect lines.has("script 15,808 1.9760 unobserved unobserved 51 0 (0.0%)")
   expect lines.any(line => line.starts_with("Refused: group 0 (l3_misses, useful_prefetches)"))
 }

@@ -11,6 +11,9 @@ fn three_groups() -> List<Group> {
   ]
 }
 
+// With this seed, the first task takes two rounds in order for its first two laps.
+const in_order = 2
+
 fn steady(cycles: Size) -> Work {
   Work(cycles, [(:instructions, 3 * cycles), (:l3_reads, cycles / 10), (:l3_misses, cycles / 50)])
 }
@@ -42,7 +45,7 @@ test "a rotated group is scaled, and says how long it was observed" {
 }
 
 test "a task that ends in its first turn has some exact figures, and some that are unobserved" {
-  var counters = Juggler(three_groups(), turn_cycles: 1000)
+  var counters = Juggler(three_groups(), turn_cycles: 1000, seed: in_order)
   task = counters.add_task()
   counters.run(task, steady(1000))
   expect counters.read(task, [:l3_misses]).total(:l3_misses) == :exact(20)
@@ -50,7 +53,7 @@ test "a task that ends in its first turn has some exact figures, and some that a
 }
 
 test "a burst while a group is off is missed by its estimate, but not by its bounds" {
-  var counters = Juggler(three_groups(), turn_cycles: 1000)
+  var counters = Juggler(three_groups(), turn_cycles: 1000, seed: in_order)
   task = counters.add_task()
   counters.run(task, Work(1000, []))
   counters.run(task, Work(1000, [(:l3_misses, 1000)]))
@@ -83,7 +86,7 @@ test "work of no cycles changes nothing" {
 }
 
 test "a report marks its estimates, and says how long each figure was observed" {
-  var counters = Juggler(three_groups(), turn_cycles: 1000)
+  var counters = Juggler(three_groups(), turn_cycles: 1000, seed: in_order)
   task = counters.add_task()
   counters.run(task, steady(3000))
   expect "{counters.report(task)}".lines() == [
@@ -103,6 +106,7 @@ test "an event that rotated groups keep on between them is reported exactly" {
       Group { events: [:instructions, :useful_prefetches] },
     ],
     turn_cycles: 1000,
+    seed: in_order,
   )
 
   task = counters.add_task()
@@ -128,7 +132,8 @@ test "an estimate's upper bound goes by its own event's top speed" {
     [:calls, :divides, :page_walks, :l3_misses]
   }
 
-  var counters = Juggler([Group { events: crowd }, Group { events: [event] }], turn_cycles: 1000)
+  var counters =
+    Juggler([Group { events: crowd }, Group { events: [event] }], turn_cycles: 1000, seed: in_order)
   task = counters.add_task()
   counters.run(task, Work(1250, [(event, 500)]))
   expect counters.read(task, [event]).total(event)
@@ -173,10 +178,8 @@ test "each of many rounds gets its own turn, and its own counts" {
     == List.filled_by(80, turn => turn)
 }
 
-// These show what the open questions in NOTES.md are about.
-
 test "a pinned event that's read with rotated ones keeps to their cycles" {
-  var counters = Juggler(three_groups(), turn_cycles: 1000)
+  var counters = Juggler(three_groups(), turn_cycles: 1000, seed: in_order)
   task = counters.add_task()
   mixed = [Event.instructions, :useful_prefetches]
   counters.run(task, Work(1000, [(:instructions, 3000)]))
@@ -188,13 +191,16 @@ test "a pinned event that's read with rotated ones keeps to their cycles" {
   expect counters.read(task, [:instructions]).total(:instructions) == :exact(3100)
 }
 
-test "a loop that keeps step with the rotation fools the estimates, however long it runs" {
+// The tolerance is five standard deviations.
+test "events that happen once in each lap are seen by every group" {
   var counters = Juggler(three_groups(), turn_cycles: 1000)
   task = counters.add_task()
   lap = Work(2000, [(:l3_reads, 1), (:l3_misses, 1), (:useful_prefetches, 1)])
   for _ in 0..500 { counters.run(task, lap) }
   cache = counters.read(task, [:l3_reads, :l3_misses])
-  expect "{cache.total(:l3_misses)}" == "~0"
-  expect cache.ratio(:l3_misses, :l3_reads) == :undefined
-  expect "{counters.read(task, [:useful_prefetches]).total(:useful_prefetches)}" == "~1,000"
+  expect cache.ratio(:l3_misses, :l3_reads) == :estimate(1.0)
+  for event in [Event.l3_misses, :useful_prefetches] {
+    expect counters.read(task, [event]).total(event) is :estimate(guess)
+      and (guess.value - 500).abs() <= 112
+  }
 }

@@ -52,6 +52,7 @@ test "a long run's report keeps its exact totals, in the data sheet's order" {
       Group { events: [:branches, :instructions, :useful_prefetches] },
     ],
     turn_cycles: 1_000_000_000,
+    seed: 2,  // This gives the third turn to group 0.
   )
 
   task = counters.add_task()

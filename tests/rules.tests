@@ -6,7 +6,7 @@ import random { Rng }
 const task_count = 3
 
 data Slice { task: Size, work: Work }
-data Session { groups: List<Group>, turn_cycles: Int, slices: List<Slice> }
+data Session { groups: List<Group>, turn_cycles: Int, seed: Int, slices: List<Slice> }
 
 // Turns range from one cycle to many wraps of a counter, and slices from nothing to many turns.
 fn random_session(seed: u64) -> Session {
@@ -18,7 +18,7 @@ fn random_session(seed: u64) -> Session {
     Slice { task: rng.below(task_count), work: Work(cycles, counts) }
   })
 
-  Session { groups: random_groups(edit rng), turn_cycles, slices }
+  Session { groups: random_groups(edit rng), turn_cycles, seed: Int.wrap(rng.next()), slices }
 }
 
 fn random_count(edit rng: Rng, most: Int) -> Size { [0, most, rng.below(most + 1)][rng.below(3)] }
@@ -39,7 +39,7 @@ fn random_groups(edit rng: Rng) -> List<Group> {
 }
 
 fn play(session: Session) -> (Juggler, List<Task>) {
-  var counters = Juggler(session.groups, session.turn_cycles)
+  var counters = Juggler(session.groups, session.turn_cycles, session.seed)
   tasks = List.filled_by(task_count, _ => counters.add_task())
   for slice in session.slices { counters.run(tasks[slice.task], slice.work) }
   (counters, tasks)
@@ -87,12 +87,13 @@ test "every group gets a turn in each lap of the rounds" (seed: u64) {
 
 test "a task's readings are the same as if it had run alone" (seed: u64) {
   session = random_session(seed)
+  ours = each(0..task_count)
   (crowded, tasks) = play(session)
   (alone, own_tasks) =
-    play(Session { ..session, slices: session.slices.filter(slice => slice.task == 0) })
+    play(Session { ..session, slices: session.slices.filter(slice => slice.task == ours) })
   for group in session.groups {
-    together = crowded.read(tasks[0], group.events)
-    apart = alone.read(own_tasks[0], group.events)
+    together = crowded.read(tasks[ours], group.events)
+    apart = alone.read(own_tasks[ours], group.events)
     expect together.coverage == apart.coverage and together.counts == apart.counts
   }
 }

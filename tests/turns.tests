@@ -1,6 +1,6 @@
 // The order of the turns, as a caller sees it.
 
-import juggler { Coverage, Event, Group, Juggler, Task, Work }
+import juggler { Coverage, Event, Group, Juggler, Task, Total, Work }
 import random
 
 // Both need counter 3, so they take turns.
@@ -101,4 +101,100 @@ test "any round is as likely as another to get a turn, whoever had one in anothe
       for count in pairs { expect (count - expected).abs() <= 5 * expected.isqrt() }
     }
   }
+}
+
+test "a group's longest wait is two turns for each other round" {
+  groups = loners(each(1..=4))
+  var counters = Juggler(groups, turn_cycles: 1)
+  turns = first_turns(edit counters, groups, 2000)
+  for index in 0..groups.size {
+    var wait = 0, longest = 0
+    for turn in turns {
+      wait = if turn == index { 0 } else { wait + 1 }
+      longest = max(longest, wait)
+    }
+
+    expect longest == 2 * (groups.size - 1)
+  }
+}
+
+fn rivals_figures(counters: Juggler, task: Task) -> List<(Coverage, Total)> {
+  rivals.map(group => {
+    reading = counters.read(task, group.events)
+    (reading.coverage, reading.total(group.events[0]))
+  })
+}
+
+test "each round has one turn in a lap, whatever the seed" {
+  var counters = Juggler(rivals, 100, seed: each(0, 1, -1, Int.min_value(), Int.max_value()))
+  task = counters.add_task()
+  for (cycles, observed) in [(200, [100, 100]), (50, [100, 150]), (150, [200, 200])] {
+    counters.run(task, Work(cycles, []))
+    expect rivals_figures(counters, task).map(((coverage, _)) => coverage.observed_cycles).sorted()
+      == observed
+  }
+}
+
+test "reports, other tasks and copying don't change a task's figures" {
+  var alone = Juggler(rivals, 100, seed: 7), crowded = Juggler(rivals, 100, seed: 7)
+  only = alone.add_task()
+  run_loop(edit alone, only, 10_000)
+
+  task = crowded.add_task()
+  other = crowded.add_task()
+  for time in 0..10_000 {
+    if time == 5000 {
+      var twin = copy crowded
+      run_loop(edit twin, task, 5000)
+      expect rivals_figures(twin, task) == rivals_figures(alone, only)
+    }
+
+    for piece in busy_then_idle() {
+      crowded.run(task, piece)
+      _ = crowded.report(task)
+      crowded.run(other, Work(37, [(:l3_misses, 37)]))
+    }
+  }
+
+  expect rivals_figures(crowded, task) == rivals_figures(alone, only)
+}
+
+test "a task that's added to a copy takes the turns that it would in the original" {
+  var original = Juggler(rivals, 100, seed: 7)
+  first = original.add_task()
+  var twin = copy original
+  run_loop(edit original, first, 3)
+  ours = original.add_task()
+  theirs = twin.add_task()
+  for _ in 0..100 {
+    run_loop(edit original, ours, 1)
+    run_loop(edit twin, theirs, 1)
+    expect rivals_figures(twin, theirs) == rivals_figures(original, ours)
+  }
+}
+
+fn figures_of_loop(take counters: Juggler) -> List<(Coverage, Total)> {
+  task = counters.add_task()
+  run_loop(edit counters, task, 10_000)
+  rivals_figures(counters, task)
+}
+
+test "another seed gives another estimate, from as many cycles" {
+  misses = List.filled_by(10, at => figures_of_loop(Juggler(rivals, 100, seed: at + 1))[0])
+  expect misses.all(((coverage, _)) => coverage == misses[0].0)
+  expect misses.any(((_, total)) => total != misses[0].1)
+}
+
+test "the seed is 0 unless it's given" {
+  expect figures_of_loop(Juggler(rivals, 100)) == figures_of_loop(Juggler(rivals, 100, seed: 0))
+}
+
+test "groups that aren't rotated are exact with any seed" (seed: Int) {
+  events = [Event.instructions, :branches]
+  var counters = Juggler([Group { events }], seed: seed)
+  task = counters.add_task()
+  counters.run(task, Work(1_000_000, [(:instructions, 3_000_000), (:branches, 200_000)]))
+  reading = counters.read(task, events)
+  expect reading.total(:instructions) == :exact(3_000_000)
+  expect reading.total(:branches) == :exact(200_000)
 }

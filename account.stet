@@ -25,15 +25,26 @@ pub type Account {
   round: Size,
   turn_used: Int = 0,
   rotation: Rotation,
+  pub readonly initial: ProofOnly<Rotation>,  // The rotation before it drew any turn.
   pub readonly past: ProofOnly<List<Cycle>> = proof_only([]),
 }
 
 pub fn Account.new(rounds: [Round], stamp: Int, take rotation: Rotation) -> Account {
-  claim result.stamp == stamp and result.past.is_empty() and result.has_true_tallies(rounds)
-  claim every turn_cycles: TurnCycles { result.is_on_schedule(turn_cycles, rounds.size) }
+  proved require rotation.round_count() == rounds.size and rotation.starts_lap()
 
+  claim result.stamp == stamp and result.past.is_empty() and result.has_true_tallies(rounds)
+  claim every turn_cycles: TurnCycles { result.is_on_schedule(turn_cycles) }
+  claim identical(result.initial, old rotation)
+
+  spec initial = rotation
   round = rotation.draw()
-  Account { stamp, tallies: List.filled(rounds.size, Tally {}), round, rotation }
+  Account {
+    stamp,
+    tallies: List.filled(rounds.size, Tally {}),
+    round,
+    rotation,
+    initial: proof_only(initial),
+  }
 }
 
 // Runs all of the work, and draws the next round each time that a turn is used up.
@@ -46,9 +57,9 @@ pub fn Account.run(
 ) {
   require @is_for(rounds)
   proved require rounds.size > 0
-  proved require @has_true_tallies(rounds) and @is_on_schedule(turn_cycles, rounds.size)
+  proved require @has_true_tallies(rounds) and @is_on_schedule(turn_cycles)
 
-  claim @has_true_tallies(rounds) and @is_on_schedule(turn_cycles, rounds.size)
+  claim @has_true_tallies(rounds) and @is_on_schedule(turn_cycles)
   claim goes_on_with(old @past, @past, work, work.cycles)
   claim every event: Event {
     happened(@past, event) == happened(old @past, event) + work.count(event)
@@ -57,7 +68,7 @@ pub fn Account.run(
   var done = 0
   while done < work.cycles {
     invariant 0 <= done <= work.cycles and @is_for(rounds)
-    invariant @has_true_tallies(rounds) and @is_on_schedule(turn_cycles, rounds.size)
+    invariant @has_true_tallies(rounds) and @is_on_schedule(turn_cycles)
 
     // The task's past has grown by the part of the work that's done.
     invariant goes_on_with(old @past, @past, work, done)
@@ -77,8 +88,8 @@ pub fn Account.run(
     }
 
     proof tallies_stay_true(before, @tallies, rounds, @past, added, @round)
-    proof history.keeps_taking_turns(@past, added, turn_cycles, rounds.size)
-    proof history.within_turn(@past.size, end - done, turn_cycles, rounds.size)
+    proof history.keeps_taking_turns(@past, added, turn_cycles, @initial)
+    proof history.within_turn(@past.size, end - done, turn_cycles)
     @past = proof_only(@past + added)
     @turn_used += end - done
     done = end
@@ -161,8 +172,11 @@ pub spec fn is_true_tally(tally: Tally, round: Round, cycles: [Cycle]) -> Bool {
 }
 
 // The rounds have taken their turns so far, and the task will resume where it left off.
-pub spec fn Account.is_on_schedule(self, turn_cycles: TurnCycles, round_count: Int) -> Bool {
-  takes_turns(@past, turn_cycles, round_count)
-    and @round == round_after(@past.size, turn_cycles, round_count)
+pub spec fn Account.is_on_schedule(self, turn_cycles: TurnCycles) -> Bool {
+  @initial.starts_lap()
+    and @initial.round_count() == @tallies.size
+    and takes_turns(@past, turn_cycles, @initial)
+    and @round == round_after(@past.size, turn_cycles, @initial)
     and @turn_used == @past.size % turn_cycles
+    and identical(@rotation, @initial.after(@past.size / turn_cycles + 1))
 }

@@ -6,6 +6,7 @@ part proofs/history
 import ./events { Event }
 import ./matching
 import ./meter { Round }
+import ./rotation { Rotation, has_one_turn }
 import ./work { Work, keeps_to_rate }
 
 // One cycle that a task ran: the cycle `at` of this work, with this round on the counters.
@@ -40,14 +41,15 @@ pub spec fn stretch(work: Work, start: Int, end: Int, round: Int) -> [Cycle] {
   range_list(start, end).map(at => Cycle { work, at, round })
 }
 
-// The round whose turn it is, once a task has run for this many cycles.
-pub spec fn round_after(cycles: Int, turn_cycles: Int, round_count: Int) -> Int {
-  if turn_cycles > 0 and round_count > 0 { cycles / turn_cycles % round_count } else { 0 }
+// The round whose turn it is, once a task that began with this rotation has run for this many
+// cycles.
+pub spec fn round_after(cycles: Int, turn_cycles: Int, initial: Rotation) -> Int {
+  if turn_cycles > 0 { initial.round_after(cycles / turn_cycles) } else { 0 }
 }
 
-// The rounds took their turns in order, from the first, and each turn had its full length.
-pub spec fn takes_turns(cycles: [Cycle], turn_cycles: Int, round_count: Int) -> Bool {
-  every at, cycle in cycles { cycle.round == round_after(at, turn_cycles, round_count) }
+// The rounds took their turns as the rotation drew them, and each turn had its full length.
+pub spec fn takes_turns(cycles: [Cycle], turn_cycles: Int, initial: Rotation) -> Bool {
+  every at, cycle in cycles { cycle.round == round_after(at, turn_cycles, initial) }
 }
 
 // `after` is `before`, followed by the work's first cycles, each once and in order.

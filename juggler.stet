@@ -63,8 +63,8 @@ pub type Juggler {
   // No counter is ever given an event that it can't count.
   claim every round in @rounds { matching.is_legal(round.assignment) }
 
-  // Every task goes through the rounds in turn, and its tallies hold what really happened in them.
-  claim every each in @accounts { each.is_on_schedule(@turn_cycles, @rounds.size) }
+  // Every task takes the turns that were drawn for it, and its tallies hold what really happened.
+  claim every each in @accounts { each.is_on_schedule(@turn_cycles) }
   claim every each in @accounts { each.has_true_tallies(@rounds) }
 
 // Plans how the groups will share the counters, and refuses one that could never be counted. The
@@ -84,7 +84,7 @@ pub fn Juggler.new(
   }
 
   claim if succeeds {
-    result.groups == wanted and result.turn_length() == turn_cycles
+    result.groups == wanted and result.turn_length() == turn_cycles and result.seed == seed
   }
 
   claim if succeeds {
@@ -124,6 +124,9 @@ pub fn Juggler.add_task(edit self) -> Task uses Random {
   claim @past(result).is_empty()
   claim identical(self, Juggler { ..old self, accounts: old @accounts + [@accounts[result.index]] })
 
+  // Nothing but these three numbers decides the order of the task's turns.
+  claim identical(@accounts[result.index].initial, Rotation(@rounds.size, @seed, result.index))
+
   task = Task { index: @accounts.size, stamp: random_id(Int.max_value()) }
   @accounts.push(Account(@rounds, task.stamp, Rotation(@rounds.size, @seed, task.index)))
   task
@@ -143,6 +146,9 @@ pub fn Juggler.run(edit self, task: Task, piece: Work) {
   claim every event: Event {
     happened(@past(task), event) == happened((old self).past(task), event) + piece.count(event)
   }
+
+  // Where the switches fall makes no difference to the order of its turns.
+  claim identical(@accounts[task.index].initial, (old @accounts)[task.index].initial)
 
   claim never allocates
   claim terminates
@@ -198,7 +204,7 @@ pub fn Juggler.read(self, task: Task, wanted: [Event]) -> Reading fails NotMeasu
     history.misses_at_most(past, @rounds, wanted, event)
   }
 
-  proof history.is_not_starved(past, @rounds, wanted, @turn_cycles)
+  proof history.is_not_starved(past, @rounds, wanted, @turn_cycles, @accounts[task.index].initial)
   reading.take_reading(@accounts[task.index], @rounds, wanted)
 }
 

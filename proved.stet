@@ -8,7 +8,14 @@ import ./juggler {
 }
 
 // Any number of tasks run slices of work, in any order. We follow the one that's numbered `ours`.
-pub data Session { groups: List<Group>, turn_cycles: TurnCycles, slices: List<Slice>, ours: Size }
+pub data Session {
+  groups: List<Group>,
+  turn_cycles: TurnCycles,
+  seed: Int,
+  slices: List<Slice>,
+  ours: Size,
+}
+
 pub data Slice { task: Size, work: Work }
 
 // A total that was observed throughout is exact, and is what really happened in our task. One that
@@ -99,7 +106,7 @@ fn play(session: Session) -> (Juggler, Task) fails NeverFits {
     is_planned_for(result.0, session) and has_run(result.0, result.1, session.slices, session.ours)
   }
 
-  var counters = Juggler(session.groups, session.turn_cycles), tasks = List<Task>()
+  var counters = Juggler(session.groups, session.turn_cycles, session.seed), tasks = List<Task>()
   add_tasks(edit counters, edit tasks, session.ours)
   ours = tasks[session.ours]
   for at, slice in session.slices {

@@ -10,6 +10,7 @@ fn following(ours: Size) -> Session {
   Session {
     groups: [cache, prefetch, always],
     turn_cycles: 100,
+    seed: 0,  // This gives task 1's first turn to the cache.
     slices: [Slice { task: 0, work }, Slice { task: 1, work }, Slice { task: 0, work }],
     ours,
   }

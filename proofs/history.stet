@@ -19,19 +19,18 @@ pub proof fn joins_one_round(before: [Cycle], added: [Cycle], round: Int, other:
     == if other == round { in_round(before, other) + added } else { in_round(before, other) }
 }
 
-// The round stays the same until its turn is used up, and then the next one follows.
-pub proof fn within_turn(cycles: Int, more: Int, turn_cycles: Int, round_count: Int) {
-  require cycles >= 0, more >= 0, turn_cycles > 0, round_count > 0
+// The turn stays the same until it's used up, and then the next one follows.
+pub proof fn within_turn(cycles: Int, more: Int, turn_cycles: Int) {
+  require cycles >= 0, more >= 0, turn_cycles > 0
   require cycles % turn_cycles + more <= turn_cycles
 
-  spec round = round_after(cycles, turn_cycles, round_count)
-  spec later = round_after(cycles + more, turn_cycles, round_count)
+  spec turn = cycles / turn_cycles
+  spec later = (cycles + more) / turn_cycles
 
   claim if cycles % turn_cycles + more < turn_cycles {
-    later == round and (cycles + more) % turn_cycles == cycles % turn_cycles + more
+    later == turn and (cycles + more) % turn_cycles == cycles % turn_cycles + more
   } else {
-    later == (if round + 1 == round_count { 0 } else { round + 1 })
-      and (cycles + more) % turn_cycles == 0
+    later == turn + 1 and (cycles + more) % turn_cycles == 0
   }
 }
 
@@ -39,54 +38,85 @@ pub proof fn keeps_taking_turns(
   before: [Cycle],
   added: [Cycle],
   turn_cycles: Int,
-  round_count: Int,
+  initial: Rotation,
 ) {
-  require turn_cycles > 0, round_count > 0, takes_turns(before, turn_cycles, round_count)
+  require turn_cycles > 0, takes_turns(before, turn_cycles, initial)
   require before.size % turn_cycles + added.size <= turn_cycles
   require every cycle in added {
-    cycle.round == round_after(before.size, turn_cycles, round_count)
+    cycle.round == round_after(before.size, turn_cycles, initial)
   }
 
-  claim takes_turns(before + added, turn_cycles, round_count)
+  claim takes_turns(before + added, turn_cycles, initial)
 }
 
-// A round has had a whole turn in each of the first laps.
-proof fn has_turn_each_lap(
+// A round has had exactly one turn in each of the first laps.
+pub proof fn has_turn_each_lap(
   cycles: [Cycle],
   turn_cycles: Int,
-  round_count: Int,
+  initial: Rotation,
   round: Int,
   laps: Int,
 ) {
-  require turn_cycles > 0, 0 <= round < round_count, takes_turns(cycles, turn_cycles, round_count)
-  require laps >= 0, laps * round_count * turn_cycles <= cycles.size
+  require turn_cycles > 0, initial.starts_lap(), takes_turns(cycles, turn_cycles, initial)
+  require 0 <= round < initial.round_count()
+  require laps >= 0, laps * initial.round_count() * turn_cycles <= cycles.size
   decreases laps
 
-  claim in_round(cycles, round).size >= laps * turn_cycles
+  spec lap_end = laps * initial.round_count() * turn_cycles
+
+  claim in_round(cycles[..lap_end], round).size == laps * turn_cycles
 
   if laps > 0 {
-    turns = (laps - 1) * round_count + round
-    start = turns * turn_cycles
-    end = start + turn_cycles
-    has_turn_each_lap(cycles[..start], turn_cycles, round_count, round, laps - 1)
+    has_turn_each_lap(cycles, turn_cycles, initial, round, laps - 1)
+    has_one_turn(initial, round, laps - 1)
 
     // This is the round's turn in the last of those laps.
-    prove every at in start..end { cycles[at].round == round }
-    joins_one_round(cycles[..start], cycles[start..end], round, round)
+    lap_start = (laps - 1) * initial.round_count() * turn_cycles
+    start = initial.turn_of(round, laps - 1) * turn_cycles
+    end = start + turn_cycles
+    prove 0 <= lap_start <= start and end <= lap_end
+    prove every at in lap_start..lap_end { (cycles[at].round == round) == (start <= at < end) }
+    adds_one_turn(cycles, round, lap_start, start, end, lap_end)
   }
 }
 
+proof fn adds_one_turn(
+  cycles: [Cycle],
+  round: Int,
+  lap_start: Int,
+  start: Int,
+  end: Int,
+  lap_end: Int,
+) {
+  require 0 <= lap_start <= start <= end <= lap_end <= cycles.size
+  require every at in lap_start..lap_end { (cycles[at].round == round) == (start <= at < end) }
+
+  claim in_round(cycles[..lap_end], round).size
+    == in_round(cycles[..lap_start], round).size + end - start
+
+  prove in_round(cycles[lap_start..start], round).size == 0
+  prove in_round(cycles[start..end], round).size == end - start
+  prove in_round(cycles[end..lap_end], round).size == 0
+}
+
 // Events that share a round are watched for a whole turn in each lap of the rounds.
-pub proof fn is_not_starved(cycles: [Cycle], rounds: [Round], events: [Event], turn_cycles: Int) {
-  require turn_cycles > 0, takes_turns(cycles, turn_cycles, rounds.size)
-  require any round in rounds { counts_all(round, events) }
+pub proof fn is_not_starved(
+  cycles: [Cycle],
+  rounds: [Round],
+  events: [Event],
+  turn_cycles: Int,
+  initial: Rotation,
+) {
+  require turn_cycles > 0, initial.starts_lap(), takes_turns(cycles, turn_cycles, initial)
+  require initial.round_count() == rounds.size, any round in rounds { counts_all(round, events) }
 
   spec laps = cycles.size / (rounds.size * turn_cycles)
 
   claim watched(cycles, rounds, events).size >= laps * turn_cycles
 
   if rounds.find_where(round => counts_all(round, events)) is some(at) {
-    has_turn_each_lap(cycles, turn_cycles, rounds.size, at, laps)
+    has_turn_each_lap(cycles, turn_cycles, initial, at, laps)
+    prove in_round(cycles, at).size >= laps * turn_cycles
   }
 }
 

@@ -52,6 +52,28 @@ pub spec fn takes_turns(cycles: [Cycle], turn_cycles: Int, initial: Rotation) ->
   every at, cycle in cycles { cycle.round == round_after(at, turn_cycles, initial) }
 }
 
+// At the end of each whole lap, every round had been on for exactly one turn's cycles a lap.
+pub spec fn has_even_laps(cycles: [Cycle], turn_cycles: Int, round_count: Int) -> Bool {
+  every round in 0..round_count {
+    every laps: Int {
+      if laps >= 0 and 0 <= laps * round_count * turn_cycles <= cycles.size {
+        in_round(cycles[..laps * round_count * turn_cycles], round).size == laps * turn_cycles
+      }
+    }
+  }
+}
+
+// No round was ever off the counters for more than `most` cycles in a row.
+pub spec fn waits_at_most(cycles: [Cycle], round_count: Int, most: Int) -> Bool {
+  every round in 0..round_count {
+    every start in 0..cycles.size - most { is_on_between(cycles, round, start, start + most) }
+  }
+}
+
+spec fn is_on_between(cycles: [Cycle], round: Int, first: Int, last: Int) -> Bool {
+  any at, cycle in cycles { first <= at <= last and cycle.round == round }
+}
+
 // `after` is `before`, followed by the work's first cycles, each once and in order.
 pub spec fn goes_on_with(before: [Cycle], after: [Cycle], work: Work, cycles: Int) -> Bool {
   after.size == before.size + cycles

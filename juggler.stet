@@ -150,6 +150,11 @@ pub fn Juggler.run(edit self, task: Task, piece: Work) {
   // Where the switches fall makes no difference to the order of its turns.
   claim identical(@accounts[task.index].initial, (old @accounts)[task.index].initial)
 
+  // Whatever the seed, the rounds share each lap equally, and none waits for more than two turns of
+  // each of the others.
+  claim history.has_even_laps(@past(task), @turn_cycles, @rounds.size)
+  claim history.waits_at_most(@past(task), @rounds.size, 2 * (@rounds.size - 1) * @turn_cycles)
+
   claim never allocates
   claim terminates
 
@@ -162,6 +167,7 @@ pub fn Juggler.run(edit self, task: Task, piece: Work) {
   }
 
   @accounts[task.index].run(edit @meter, @rounds, @turn_cycles, piece)
+  proof history.turns_are_fair(@past(task), @turn_cycles, @accounts[task.index].initial)
 }
 
 // Reads the task's counts so far, over the cycles in which all of these events were on the

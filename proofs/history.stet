@@ -50,7 +50,7 @@ pub proof fn keeps_taking_turns(
 }
 
 // A round has had exactly one turn in each of the first laps.
-pub proof fn has_turn_each_lap(
+proof fn has_turn_each_lap(
   cycles: [Cycle],
   turn_cycles: Int,
   initial: Rotation,
@@ -97,6 +97,58 @@ proof fn adds_one_turn(
   prove in_round(cycles[lap_start..start], round).size == 0
   prove in_round(cycles[start..end], round).size == end - start
   prove in_round(cycles[end..lap_end], round).size == 0
+}
+
+// The longest wait is from the first turn of one lap to the last turn of the next.
+proof fn is_on_soon(cycles: [Cycle], turn_cycles: Int, initial: Rotation, round: Int, start: Int) {
+  spec last = start + 2 * (initial.round_count() - 1) * turn_cycles
+
+  require turn_cycles > 0, initial.starts_lap(), takes_turns(cycles, turn_cycles, initial)
+  require 0 <= round < initial.round_count(), start >= 0, last < cycles.size
+
+  claim is_on_between(cycles, round, start, last)
+
+  turn = start / turn_cycles
+  lap = turn / initial.round_count()
+  has_one_turn(initial, round, lap)
+  has_one_turn(initial, round, lap + 1)
+  next_turn = if initial.turn_of(round, lap) >= turn {
+    initial.turn_of(round, lap)
+  } else {
+    initial.turn_of(round, lap + 1)
+  }
+
+  prove turn <= next_turn <= turn + 2 * (initial.round_count() - 1)
+  prove initial.round_after(next_turn) == round
+  at = max(start, next_turn * turn_cycles)
+  prove at <= last and at / turn_cycles == next_turn
+  prove cycles[at].round == round
+}
+
+pub proof fn turns_are_fair(cycles: [Cycle], turn_cycles: Int, initial: Rotation) {
+  require turn_cycles > 0, initial.starts_lap(), takes_turns(cycles, turn_cycles, initial)
+
+  spec count = initial.round_count()
+  spec most = 2 * (count - 1) * turn_cycles
+
+  claim has_even_laps(cycles, turn_cycles, count)
+  claim waits_at_most(cycles, count, most)
+
+  prove every round in 0..count {
+    every laps: Int {
+      if laps >= 0 and 0 <= laps * count * turn_cycles <= cycles.size {
+        in_round(cycles[..laps * count * turn_cycles], round).size == laps * turn_cycles
+      }
+    }
+  } by {
+    has_turn_each_lap(cycles, turn_cycles, initial, round, laps)
+  }
+
+  prove every round in 0..count {
+    every start in 0..cycles.size - most { is_on_between(cycles, round, start, start + most) }
+  } by {
+    is_on_soon(cycles, turn_cycles, initial, round, start)
+  }
 }
 
 // Events that share a round are watched for a whole turn in each lap of the rounds.

@@ -69,12 +69,11 @@ proof fn has_turn_each_lap(
   if laps > 0 {
     has_turn_each_lap(cycles, turn_cycles, initial, round, laps - 1)
     has_one_turn(initial, round, laps - 1)
-
-    // This is the round's turn in the last of those laps.
     lap_start = (laps - 1) * initial.round_count() * turn_cycles
     start = initial.turn_of(round, laps - 1) * turn_cycles
     end = start + turn_cycles
-    prove 0 <= lap_start <= start and end <= lap_end
+
+    // In the last of those laps, the round is on for just that turn.
     prove every at in lap_start..lap_end { (cycles[at].round == round) == (start <= at < end) }
     adds_one_turn(cycles, round, lap_start, start, end, lap_end)
   }
@@ -119,7 +118,6 @@ proof fn is_on_soon(cycles: [Cycle], turn_cycles: Int, initial: Rotation, round:
   }
 
   prove turn <= next_turn <= turn + 2 * (initial.round_count() - 1)
-  prove initial.round_after(next_turn) == round
   at = max(start, next_turn * turn_cycles)
   prove at <= last and at / turn_cycles == next_turn
   prove cycles[at].round == round

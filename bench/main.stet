@@ -29,6 +29,24 @@ fn time_switches(task_count: Size) {
   Console.print("a switch among {task_count.with_commas()} tasks: {each_ns.to_fixed(1)} ns")
 }
 
+// Each of these switches ends a turn, and so draws a round.
+fn time_turns(groups: [Group]) {
+  switches = 20_000_000
+  var counters = Juggler(groups, turn_cycles: 100)
+  tasks = [counters.add_task(), counters.add_task()]
+  work = busy(100)
+
+  start = Clock.monotonic()
+  for at in 0..switches { counters.run(tasks[at % 2], work) }
+  elapsed = Clock.monotonic() - start
+
+  cycles = tasks.sum(task => counters.read(task, []).coverage.task_cycles)
+  if cycles != switches * work.cycles { panic("the turns lost cycles") }
+  each_ns = elapsed.float_seconds() * 1e9 / F64(switches)
+  rounds = counters.round_count().with_commas()
+  Console.print("a switch that ends a turn, with {rounds} rounds: {each_ns.to_fixed(1)} ns")
+}
+
 fn time_long_run() {
   var counters = Juggler(thirty())
   task = counters.add_task()
@@ -75,6 +93,8 @@ fn time_planning(groups: [Group]) {
 
 fn main() {
   for task_count in [2, 1000, 100_000] { time_switches(task_count) }
+  time_turns(thirty())
+  time_turns(every_group())
   time_long_run()
   time_planning(thirty())
   time_planning(every_group())

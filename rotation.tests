@@ -8,6 +8,17 @@ test "each lap has every round once" (seed: Int, task_index: Size, extra_rounds:
   }
 }
 
+// The tolerance is five standard deviations.
+test "each of many rounds is as likely as another to get each place in a first lap" {
+  var counts = List.filled(80, List.filled(80, 0))
+  for task_index in 0..8000 {
+    var rotation = Rotation(80, 0, task_index)
+    for place, round in rotation.lap() { counts[round][place] += 1 }
+  }
+
+  for places in counts { expect places.all(count => 50 <= count <= 150) }
+}
+
 // Three rounds have 36 pairs of orders. The tolerance is five standard deviations.
 fn expect_independent(two_laps: fn(Int) -> List<Size>) {
   var counts = Map<List<Size>, Int>()

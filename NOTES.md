@@ -1,26 +1,7 @@
 # Notes
 
 ## Open questions about the spec
-- **Is the processor ours or the caller's?** The spec calls it invented and simulated, so the package
-  has it: thirty events, four counters of 16 bits, a clock and an alarm. The caller supplies the work
-  that runs on it. The processor stands still while its counters are being read or reassigned, so
-  measuring costs a task no simulated cycles.
-- **How does an event come to be counted for the whole run?** Either all the groups fit at once, or
-  the caller pins its group, or it happens to be in every round. A group that can't fit beside the
-  pinned ones could never be counted, so it's refused too.
-- **What if an event is in two groups?** They share one counter when both are on. Each group's
-  figures still cover only the cycles in which that whole group was on, so two groups may give
-  different estimates of one event. That's so even if the event itself was on for the whole run. Its
-  exact total is then in a reading of that event alone, and on a line of its own in the report.
-- **Which wins when rules 1 and 2 meet?** Rule 1 does. If a pinned event is read along with a rotated
-  one, its total there is an estimate, or even unobserved, though it was counted throughout. The
-  alternative is an exact total there too, and then a group's totals would cover different cycles.
-- **Should the turns vary?** They have one length and one order, so runs repeat and rule 6 is simple.
-  But a loop that lasts just one lap skews its estimates however long it runs, and tasks that are
-  shorter than a lap all miss the same groups. The alternative is random turns and a random first round.
-- **What if a task is given to the wrong Juggler?** That's a caller's mistake, so the call panics
-  before it changes anything. Two Jugglers can be equal in every way, so each task gets a random
-  stamp. The price is that a program has to grant the package `Random`.
+None.
 
 ## Rules that must always hold
 1. The events of one group are counted over exactly the same cycles.
@@ -33,12 +14,32 @@
 5. No task is charged for another task's events or cycles.
 6. No group is starved: a task that runs for one turn of each round has seen every group, however
    the task switches fall.
+7. After each whole lap of a task, every round has had exactly the same number of its cycles,
+   whatever the seed.
+8. With the same seed, a task's figures are the same in every run, whatever the other tasks do and
+   wherever the switches and readings fall.
 
 ## Other rules
-- Each task goes through the rounds by its own cycles, from the first round, and resumes its turn
-  where it left off.
-- A copy of a Juggler has the tasks from before the copy, with counts of its own from then on. A
-  task that's added to either one afterward is no good for the other.
+- The processor is the package's own: thirty events, four counters of 16 bits, a clock and an alarm.
+  The caller supplies the work that runs on it. It stands still while its counters are being read or
+  reassigned, so measuring costs a task no simulated cycles.
+- An event is counted for the whole run if all the groups fit at once, if the caller pins its group,
+  or if it happens to be in every round. A group that can't fit beside the pinned ones is refused.
+- Groups that have an event in common share its counter when both are on, but each keeps to its own
+  cycles. So they may give different estimates of it, even if it was on for the whole run. Its exact
+  total is then in a reading of that event alone, and on a line of its own in the report.
+- Rule 1 wins when a pinned event is read beside a rotated one. Its total there is an estimate, or
+  even unobserved, though it was counted throughout.
+- A call that's given another Juggler's task panics before it changes anything. Tasks are told apart
+  by a random stamp, so a program has to grant the package `Random`. The stamp affects no figure.
+- A task's own cycles fall into laps, counted from its first cycle. In each lap every round has
+  exactly one turn, and a task resumes its turn where it left off.
+- The order of the turns is drawn afresh for each lap of each task, the first lap too. Every round is
+  as likely as any other to get each place, whatever happened in other laps and other tasks.
+- A seed is any Int, and is 0 unless it's given. For the same groups, a lap's order depends only on
+  the seed, on how many tasks were added before this one, and on which of its laps it is.
+- A copy of a Juggler goes on just as the original would. It has the tasks from before the copy, with
+  counts of its own from then on. A task that's added to either one afterward is no good for the other.
 - Spare counters in a round go to the groups that have had the fewest turns, so some groups are
   observed for longer than others.
 - An event that's named twice in a group takes one counter. One that's listed twice in a piece of

@@ -40,7 +40,7 @@ pub type TooFrequent = work.TooFrequent
 pub type NotMeasured = reading.NotMeasured
 pub type NotInReading = reading.NotInReading
 
-// A prime, so that work with a round number for its period doesn't keep step with the turns.
+// A prime, so that turns start at different points of work whose period is a round number.
 pub const default_turn_cycles: TurnCycles = 10_007
 
 // A Task is only good for the Juggler that it came from, and `index` says which of its tasks it is.
@@ -114,8 +114,8 @@ pub fn Juggler.new(
   }
 }
 
-// A task has seen every group once it has run for this many turns. If it's 1, nothing is rotated
-// and every figure is exact.
+// The turns in a lap. A task has seen every group once it has run for this many. If it's 1, nothing
+// is rotated and every figure is exact.
 pub fn Juggler.round_count(self) -> Size { @rounds.size }
 
 pub fn Juggler.add_task(edit self) -> Task uses Random {

@@ -126,8 +126,7 @@ tasks and any seed. The numbers are those of the rules in NOTES.md.
   So every group is observed for at least a turn in each lap (6), and no round is off the counters for
   more than 2 × (`round_count()` − 1) turns in a row.
 - Which round is on in each of a task's cycles depends only on the number of rounds, the turn's
-  length, the seed and how many tasks were added before it (8). Drawing a turn takes a bounded number
-  of steps, however many rounds there are.
+  length, the seed and how many tasks were added before it (8).
 - A report has each group's reading. It has one more for each measured event that was on for the
   whole run though none of its groups was, and no others.
 

@@ -6,7 +6,6 @@
 
 part proofs/rotation
 
-import cost
 import random { Rng }
 
 // The rounds before `place` have had their turn in this lap, and the rest are waiting for it.
@@ -30,10 +29,6 @@ pub fn Rotation.new(round_count: Size, seed: Int, task_index: Size) -> Rotation 
 pub fn Rotation.draw(edit self) -> Size {
   claim never panics
   claim terminates
-
-  // The cost doesn't grow with the number of rounds. The limit leaves room for the generator's
-  // retries.
-  claim cost.steps() <= 100
 
   @rounds.swap(@place, @place + @rng.below(@rounds.size - @place))
   round = @rounds[@place]

@@ -9,8 +9,9 @@ None.
    however often the task was switched out. That total is in a reading of the event alone, and in the
    report.
 3. A group that can never fit is refused at the start, and a group that can fit is never refused.
-4. A figure is called exact only if it was observed for the whole run. An estimate says how long it
-   was observed, and what was never observed gets no number.
+4. A figure is called exact only if it was observed for all the cycles that it's about: a task's whole
+   run, or the chosen cycles. An estimate says how long it was observed, and what was never observed
+   gets no number.
 5. No task is charged for another task's events or cycles.
 6. No group is starved: a task that runs for one turn of each round has seen every group, however
    the task switches fall.
@@ -18,6 +19,11 @@ None.
    whatever the seed.
 8. With the same seed, a task's figures are the same in every run, whatever the other tasks do and
    wherever the switches and readings fall.
+9. No cycle is lost or counted twice. For any tasks and events, the regions' own cycles and those
+   outside add up exactly to the whole run's. So do their observed cycles and their unscaled counts.
+10. A reading's counts are just what happened in those of the chosen cycles in which all of its events
+    were on. So a pinned group is exact in every region and for any tasks, whatever the wraps and
+    switches.
 
 ## Other rules
 - The processor is the package's own: thirty events, four counters of 16 bits, a clock and an alarm.
@@ -30,16 +36,22 @@ None.
   total is then in a reading of that event alone, and on a line of its own in the report.
 - Rule 1 wins when a pinned event is read beside a rotated one. Its total there is an estimate, or
   even unobserved, though it was counted throughout.
-- A call that's given another Juggler's task panics before it changes anything. Tasks are told apart
-  by a random stamp, so a program has to grant the package `Random`. The stamp affects no figure.
+- A call that's given another Juggler's task or region panics before it changes anything, even if it
+  would otherwise fail, or no tasks are chosen. Both are told apart by a random stamp, so a program has
+  to grant the package `Random`. The stamp affects no figure.
 - A task's own cycles fall into laps, counted from its first cycle. In each lap every round has
   exactly one turn, and a task resumes its turn where it left off.
 - The order of the turns is drawn afresh for each lap of each task, the first lap too. Every round is
   as likely as any other to get each place, whatever happened in other laps and other tasks.
 - A seed is any Int, and is 0 unless it's given. For the same groups, a lap's order depends only on
   the seed, on how many tasks were added before this one, and on which of its laps it is.
-- A copy of a Juggler goes on just as the original would. It has the tasks from before the copy, with
-  counts of its own from then on. A task that's added to either one afterward is no good for the other.
+- A copy of a Juggler goes on just as the original would. It has the tasks and regions from before the
+  copy, with each task still inside its own, and counts of its own from then on. A task or a region
+  that's added to either one afterward is no good for the other.
+- Every entry to a region is counted, even if the task was already in it, runs no cycles there or
+  hasn't left yet.
+- "All tasks" means those that the Juggler has when it's asked.
+- A reading's `task_cycles` is the number of chosen cycles, however many tasks they came from.
 - Spare counters in a round go to the groups that have had the fewest turns, so some groups are
   observed for longer than others.
 - An event that's named twice in a group takes one counter. One that's listed twice in a piece of
@@ -48,6 +60,6 @@ None.
   run has exact totals of 0.
 - A refusal names one group, by its index from 0. Pinned groups are checked first, in order.
 - A report's lines for the group `any` come last, in the data sheet's order.
-- A printed share of cycles is rounded down, so only a whole run shows as 100.0%.
+- A printed share of cycles is rounded down, so 100.0% means that every chosen cycle was observed.
 - A printed ratio has four decimal places, or more if it needs them for three significant digits. So
   only a count of 0 shows as 0.0000.

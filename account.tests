@@ -12,18 +12,18 @@ test "a turn carries on from one piece of work to the next" {
   var meter = Meter(), account = new_account(0)
   rounds = two_rounds()
   for _ in 0..5 { account.run(edit meter, rounds, 10, steady(7)) }
-  expect account.cycles() == 35
-  expect account.observed_cycles(rounds, [:calls]) == 20
-  expect account.observed_cycles(rounds, [:divides]) == 15
+  expect account.whole.cycles() == 35
+  expect account.whole.observed_cycles(rounds, [:calls]) == 20
+  expect account.whole.observed_cycles(rounds, [:divides]) == 15
 }
 
 test "an event is added up over just the rounds that have its companions" {
   var meter = Meter(), account = new_account(0)
   rounds = two_rounds()
   account.run(edit meter, rounds, 10, steady(35))
-  expect account.observed_count(rounds, [:loads], :loads) == 70
-  expect account.observed_count(rounds, [:loads, :calls], :loads) == 40
-  expect account.observed_count(rounds, [:loads, :divides], :loads) == 30
+  expect account.whole.observed_count(rounds, [:loads], :loads) == 70
+  expect account.whole.observed_count(rounds, [:loads, :calls], :loads) == 40
+  expect account.whole.observed_count(rounds, [:loads, :divides], :loads) == 30
 }
 
 test "tasks that switch in step with the rotation still see every round" {
@@ -31,8 +31,8 @@ test "tasks that switch in step with the rotation still see every round" {
   rounds = two_rounds()
   for slice in 0..8 { accounts[slice % 2].run(edit meter, rounds, 10, steady(10)) }
   for account in accounts {
-    expect account.observed_cycles(rounds, [:calls]) == 20
-    expect account.observed_cycles(rounds, [:divides]) == 20
+    expect account.whole.observed_cycles(rounds, [:calls]) == 20
+    expect account.whole.observed_cycles(rounds, [:divides]) == 20
   }
 }
 
@@ -40,6 +40,6 @@ test "a turn can be longer than the counters can go unread" {
   var meter = Meter(), account = new_account(0)
   rounds = two_rounds()
   account.run(edit meter, rounds, 1_000_000, steady(1_500_000))
-  expect account.observed_count(rounds, [:calls], :calls) == 1_000_000
-  expect account.observed_count(rounds, [:loads], :loads) == 3_000_000
+  expect account.whole.observed_count(rounds, [:calls], :calls) == 1_000_000
+  expect account.whole.observed_count(rounds, [:loads], :loads) == 3_000_000
 }

@@ -58,14 +58,14 @@ pub type Juggler {
   meter: Meter = Meter(),
   accounts: List<Account> = [],
 }
-  claim @rounds.size > 0 and every each in @accounts { each.is_for(@rounds) }
+  claim @rounds.size > 0 and every each in @accounts { each.whole.is_for(@rounds) }
 
   // No counter is ever given an event that it can't count.
   claim every round in @rounds { matching.is_legal(round.assignment) }
 
   // Every task takes the turns that were drawn for it, and its tallies hold what really happened.
   claim every each in @accounts { each.is_on_schedule(@turn_cycles) }
-  claim every each in @accounts { each.has_true_tallies(@rounds) }
+  claim every each in @accounts { each.whole.has_true_tallies(@rounds) }
 
 // Plans how the groups will share the counters, and refuses one that could never be counted. The
 // seed decides the order of the turns, so the same one gives the same figures in every run.
@@ -211,7 +211,7 @@ pub fn Juggler.read(self, task: Task, wanted: [Event]) -> Reading fails NotMeasu
   }
 
   proof history.is_not_starved(past, @rounds, wanted, @turn_cycles, @accounts[task.index].initial)
-  reading.take_reading(@accounts[task.index], @rounds, wanted)
+  reading.take_reading(@accounts[task.index].whole, @rounds, wanted)
 }
 
 // Reads every group for the task.
@@ -220,7 +220,7 @@ pub fn Juggler.report(self, task: Task) -> Report {
 
   claim report.is_true_report(result, @past(task), @rounds, @groups)
 
-  report.take_report(@accounts[task.index], @rounds, @groups)
+  report.take_report(@accounts[task.index].whole, @rounds, @groups)
 }
 
 // The claims above are written in these terms.
@@ -246,5 +246,5 @@ pub spec fn Juggler.always_counts(self, event: Event) -> Bool {
 
 // Every cycle that the task has run.
 pub spec fn Juggler.past(self, task: Task) -> [Cycle] {
-  if task.index < @accounts.size { @accounts[task.index].past } else { [] }
+  if task.index < @accounts.size { @accounts[task.index].whole.past } else { [] }
 }

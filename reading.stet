@@ -1,9 +1,9 @@
 // What is known about some events of one task.
 
-import ./account { Account }
 import ./events { Event }
 import ./figures { Coverage, Ratio, Total, divided, is_quotient, is_scaled_from, scaled }
 import ./history { Cycle, happened, watched }
+import ./ledger { Ledger }
 import ./meter { Round }
 
 // Counts of events that were all taken over exactly the same cycles.
@@ -28,19 +28,19 @@ pub NotInReading is Shown {
   fn text(self) -> Text { "the reading doesn't include {@event.name}" }
 }
 
-pub fn take_reading(account: Account, rounds: [Round], events: [Event]) -> Reading {
-  proved require account.has_true_tallies(rounds)
+pub fn take_reading(ledger: Ledger, rounds: [Round], events: [Event]) -> Reading {
+  proved require ledger.has_true_tallies(rounds)
 
-  claim is_true_reading(result, account.past, rounds, events)
+  claim is_true_reading(result, ledger.past, rounds, events)
 
   Reading {
     coverage: Coverage {
-      observed_cycles: account.observed_cycles(rounds, events),
-      task_cycles: account.cycles(),
+      observed_cycles: ledger.observed_cycles(rounds, events),
+      task_cycles: ledger.cycles(),
     },
     counts: events.map(event => Count {
       event,
-      observed: account.observed_count(rounds, events, event),
+      observed: ledger.observed_count(rounds, events, event),
     }),
   }
 }

@@ -1,11 +1,11 @@
 // All of a task's readings, which print as a table.
 
 import unicode
-import ./account { Account }
 import ./events { Event }
 import ./figures { Total }
 import ./groups { Group }
 import ./history { Cycle, watched }
+import ./ledger { Ledger }
 import ./meter { Round }
 import ./reading { Reading, is_true_reading, take_reading }
 
@@ -18,40 +18,40 @@ pub data Report {
   throughout: List<Reading>,
 }
 
-pub fn take_report(account: Account, rounds: [Round], groups: [Group]) -> Report {
-  proved require account.has_true_tallies(rounds)
+pub fn take_report(ledger: Ledger, rounds: [Round], groups: [Group]) -> Report {
+  proved require ledger.has_true_tallies(rounds)
 
-  claim is_true_report(result, account.past, rounds, groups)
+  claim is_true_report(result, ledger.past, rounds, groups)
 
-  readings = groups.map(group => take_reading(account, rounds, group.events))
+  readings = groups.map(group => take_reading(ledger, rounds, group.events))
   var throughout = List<Reading>()
   for at, event in Event.all {
     invariant are_read_alone(
       throughout,
-      left_out(Event.all[..at], account.past, rounds, groups),
-      account.past,
+      left_out(Event.all[..at], ledger.past, rounds, groups),
+      ledger.past,
       rounds,
     )
 
-    if needs_own_reading(event, account, rounds, groups) {
-      throughout.push(take_reading(account, rounds, [event]))
+    if needs_own_reading(event, ledger, rounds, groups) {
+      throughout.push(take_reading(ledger, rounds, [event]))
     }
   }
 
   Report { readings, throughout }
 }
 
-fn needs_own_reading(event: Event, account: Account, rounds: [Round], groups: [Group]) -> Bool {
-  proved require account.has_true_tallies(rounds)
+fn needs_own_reading(event: Event, ledger: Ledger, rounds: [Round], groups: [Group]) -> Bool {
+  proved require ledger.has_true_tallies(rounds)
 
-  claim result == is_left_out(event, account.past, rounds, groups)
+  claim result == is_left_out(event, ledger.past, rounds, groups)
 
-  cycles = account.cycles()
-  if account.observed_cycles(rounds, [event]) != cycles { return false }
+  cycles = ledger.cycles()
+  if ledger.observed_cycles(rounds, [event]) != cycles { return false }
   var is_measured = false
   for group in groups {
     if not group.events.has(event) { continue }
-    if account.observed_cycles(rounds, group.events) == cycles { return false }
+    if ledger.observed_cycles(rounds, group.events) == cycles { return false }
     is_measured = true
   }
 

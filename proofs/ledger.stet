@@ -1,6 +1,6 @@
-part of account
+part of ledger
 
-proof fn tallies_stay_true(
+pub proof fn tallies_stay_true(
   before: [Tally],
   after: [Tally],
   rounds: [Round],

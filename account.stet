@@ -1,4 +1,4 @@
-// One task's counts, and its place in the rotation.
+// One task's counts, its regions and its place in the rotation.
 //
 // Each task rotates by its own cycles. With one rotation for all, a scheduler that kept step with
 // it could show a task the same few rounds forever.
@@ -6,7 +6,9 @@
 import ./events { Event }
 import ./history { goes_on_with, happened, round_after, stretch, takes_turns }
 import ./ledger { Ledger, tallies_stay_true }
+import ./marks { Marks }
 import ./meter { Meter, Round }
+import ./regions { NotInnermost, Region }
 import ./rotation { Rotation }
 import ./work { Work }
 
@@ -19,6 +21,7 @@ pub type Account {
   round: Size,
   turn_used: Int = 0,
   rotation: Rotation,
+  pub readonly marks: Marks = Marks(),
   pub readonly initial: ProofOnly<Rotation>,  // The rotation before it drew any turn.
 }
 
@@ -94,6 +97,10 @@ pub fn Account.run(
     }
   }
 }
+
+pub fn Account.enter(edit self, region: Region) { @marks.enter(region) }
+
+pub fn Account.leave(edit self, region: Region) fails NotInnermost { @marks.leave(region) }
 
 // The rounds have taken their turns so far, and the task will resume where it left off.
 pub spec fn Account.is_on_schedule(self, turn_cycles: TurnCycles) -> Bool {

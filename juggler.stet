@@ -14,6 +14,7 @@ import ./history { goes_on_with, happened }
 import ./matching
 import ./meter { Meter, Round }
 import ./reading
+import ./regions
 import ./report
 import ./rotation { Rotation }
 import ./rounds { has_all, plan }
@@ -25,6 +26,7 @@ pub type Event = events.Event
 pub type Group = groups.Group
 pub type Work = work.Work
 pub type TurnCycles = account.TurnCycles
+pub type Region = regions.Region
 
 pub type Report = report.Report
 pub type Reading = reading.Reading
@@ -39,6 +41,7 @@ pub type Misfit = groups.Misfit
 pub type TooFrequent = work.TooFrequent
 pub type NotMeasured = reading.NotMeasured
 pub type NotInReading = reading.NotInReading
+pub type NotInnermost = regions.NotInnermost
 
 // A prime, so that turns start at different points of work whose period is a round number.
 pub const default_turn_cycles: TurnCycles = 10_007
@@ -57,6 +60,7 @@ pub type Juggler {
   seed: Int,
   meter: Meter = Meter(),
   accounts: List<Account> = [],
+  regions: List<Region> = [],
 }
   claim @rounds.size > 0 and every each in @accounts { each.whole.is_for(@rounds) }
 
@@ -135,6 +139,29 @@ pub fn Juggler.add_task(edit self) -> Task uses Random {
 // Whether the task is one of this Juggler's. The calls that take a task panic if it isn't.
 pub fn Juggler.has_task(self, task: Task) -> Bool {
   task.index < @accounts.size and @accounts[task.index].stamp == task.stamp
+}
+
+pub fn Juggler.add_region(edit self) -> Region uses Random {
+  region = regions.new_region(@regions.size)
+  @regions.push(region)
+  region
+}
+
+// Whether the region is one of this Juggler's. The calls that take a region panic if it isn't.
+pub fn Juggler.has_region(self, region: Region) -> Bool { @regions.get(region.index) == region }
+
+// Makes the region the task's innermost, even if the task is already in it.
+pub fn Juggler.enter(edit self, task: Task, region: Region) {
+  require @has_task(task), @has_region(region)
+
+  @accounts[task.index].enter(region)
+}
+
+// Ends the task's innermost visit, which has to be to this region.
+pub fn Juggler.leave(edit self, task: Task, region: Region) fails NotInnermost {
+  require @has_task(task), @has_region(region)
+
+  @accounts[task.index].leave(region)
 }
 
 // Switches to the task, runs the work on the processor, and saves the task's counts.

@@ -53,6 +53,9 @@ pub type Task { pub readonly index: Size, stamp: Int }
 
 Task is Ordered
 
+// Whose cycles to read. A task that's listed twice counts once.
+pub type Tasks = one(Task) | listed(List<Task>) | all
+
 pub type Juggler {
   groups: List<Group>,
   rounds: List<Round>,
@@ -248,6 +251,34 @@ pub fn Juggler.report(self, task: Task) -> Report {
   claim report.is_true_report(result, @past(task), @rounds, @groups)
 
   report.take_report(@accounts[task.index].whole, @rounds, @groups)
+}
+
+// How many times the tasks have entered the region, including visits that are still under way.
+pub fn Juggler.entry_count(self, tasks: Tasks, region: Region) -> Int {
+  require @has_tasks(tasks), @has_region(region)
+
+  @indexes_of(tasks).sum(index => @accounts[index].marks.entry_count(region))
+}
+
+// Whether the tasks are all this Juggler's.
+pub fn Juggler.has_tasks(self, tasks: Tasks) -> Bool {
+  match tasks {
+    :one(task) => @has_task(task)
+    :listed(list) => list.all(task => @has_task(task))
+    :all => true
+  }
+}
+
+fn Juggler.indexes_of(self, tasks: Tasks) -> List<Int> {
+  match tasks {
+    :one(task) => [task.index]
+    :listed(list) => {
+      var indexes = list.map(task => Int(task.index)).sorted()
+      indexes.dedup()
+      indexes
+    }
+    :all => List.filled_by(@accounts.size, index => index)
+  }
 }
 
 // The claims above are written in these terms.

@@ -4,7 +4,7 @@ import juggler { Group, Juggler, Region, Task }
 import sim
 import tasks { StopReport }
 
-type Call = enter | leave
+type Call = enter | leave | entry_count
 
 fn one_group() -> Juggler { Juggler([Group { events: [:instructions] }]) }
 
@@ -14,6 +14,7 @@ fn panics(call: Call, counters: Juggler, task: Task, region: Region) -> Bool {
     match call {
       :enter => own.enter(task, region)
       :leave => own.leave(task, region)
+      :entry_count => _ = own.entry_count(:listed([task]), region)
     }
   }) catch StopReport(_) {
     return true

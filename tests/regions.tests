@@ -36,3 +36,21 @@ test "a refusal to leave names both regions" {
     "can't leave region 1: the task's innermost is region 0",
   ]
 }
+
+test "entries are added up over the chosen tasks, each taken once" {
+  var counters = two_rounds(0)
+  tasks = List.filled_by(3, _ => counters.add_task())
+  (a, b) = (counters.add_region(), counters.add_region())
+  counters.enter(tasks[0], a)
+  for _ in 0..10 { counters.enter(tasks[1], a) }
+  for _ in 0..100 {
+    counters.enter(tasks[2], a)
+    counters.leave(tasks[2], a)
+  }
+
+  expect tasks.map(task => counters.entry_count(:one(task), a)) == [1, 10, 100]
+  expect counters.entry_count(:listed([tasks[2], tasks[0], tasks[2]]), a) == 101
+  expect counters.entry_count(:listed([]), a) == 0
+  expect counters.entry_count(:all, a) == 111
+  expect counters.entry_count(:all, b) == 0
+}

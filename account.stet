@@ -4,11 +4,11 @@
 // it could show a task the same few rounds forever.
 
 import ./events { Event }
-import ./history { goes_on_with, happened, round_after, stretch, takes_turns }
+import ./history { goes_on_with, happened, in_part, round_after, stretch, takes_turns }
 import ./ledger { Ledger, tallies_stay_true }
 import ./marks { Marks }
 import ./meter { Meter, Round }
-import ./regions { NotInnermost, Region }
+import ./regions { NotInnermost, Part, Region }
 import ./rotation { Rotation }
 import ./work { Work }
 
@@ -78,11 +78,11 @@ pub fn Account.run(
     )
 
     // The cycles that were just measured join the past, and all fall within this round's turn.
-    spec added = stretch(work, done, end, @round)
+    spec added = stretch(work, done, end, @round, @marks.nest)
     prove every event: Event {
       happened(added, event) == work.share(event, end) - work.share(event, done)
     } by {
-      history.stretch_adds_up(work, done, end, @round, event)
+      history.stretch_adds_up(work, done, end, @round, @marks.nest, event)
     }
 
     proof tallies_stay_true(before, @whole.tallies, rounds, @whole.past, added, @round)
@@ -98,9 +98,17 @@ pub fn Account.run(
   }
 }
 
-pub fn Account.enter(edit self, region: Region) { @marks.enter(region) }
+pub fn Account.enter(edit self, region: Region) { @marks.enter(region, @whole) }
 
-pub fn Account.leave(edit self, region: Region) fails NotInnermost { @marks.leave(region) }
+pub fn Account.leave(edit self, region: Region) fails NotInnermost { @marks.leave(region, @whole) }
+
+// What has been counted in one part of the run so far.
+pub fn Account.ledger(self, part: Part) -> Ledger {
+  Ledger {
+    tallies: @marks.stopwatch(part).into_tallies(@whole),
+    past: proof_only(in_part(@whole.past, part)),
+  }
+}
 
 // The rounds have taken their turns so far, and the task will resume where it left off.
 pub spec fn Account.is_on_schedule(self, turn_cycles: TurnCycles) -> Bool {

@@ -2,7 +2,7 @@
 
 import ./events { Rate }
 
-// How often an event happened in a task's whole run.
+// How often an event happened in a task's whole run, or in all the chosen cycles.
 pub type Total = exact(Int) | estimate(Estimate) | unobserved
 
 // `value` supposes that the event kept its observed rate in the cycles that weren't observed. The
@@ -13,7 +13,8 @@ pub data Estimate { value: Int, at_least: Int, at_most: Int }
 // cycles that were observed.
 pub type Ratio = exact(F64) | estimate(F64) | undefined | unobserved
 
-// How many of a task's cycles something was really observed for.
+// How many cycles something was really observed for. `task_cycles` is all that the task ran, or all
+// that were chosen, however many tasks those came from.
 pub data Coverage { observed_cycles: Int, task_cycles: Int }
   where 0 <= observed_cycles <= task_cycles
 

@@ -6,11 +6,13 @@ part proofs/history
 import ./events { Event }
 import ./matching
 import ./meter { Round }
+import ./regions { Part, Region }
 import ./rotation { Rotation, has_one_turn }
 import ./work { Work, keeps_to_rate }
 
-// One cycle that a task ran: the cycle `at` of this work, with this round on the counters.
-pub spec data Cycle { work: Work, at: Int, round: Int }
+// One cycle that a task ran: the cycle `at` of this work, with this round on the counters. `nest`
+// has the regions that the task was in, outermost first.
+pub spec data Cycle { work: Work, at: Int, round: Int, nest: List<Region> }
 
 // How often the event happened in the cycle, whether or not it was being counted.
 pub spec fn Cycle.count(self, event: Event) -> Int {
@@ -27,6 +29,11 @@ pub spec fn in_round(cycles: [Cycle], round: Int) -> [Cycle] {
   cycles.filter(cycle => cycle.round == round)
 }
 
+// The cycles that belong to this part of the run.
+pub spec fn in_part(cycles: [Cycle], part: Part) -> [Cycle] {
+  cycles.filter(cycle => part.covers(cycle.nest))
+}
+
 // The cycles in which all of the events were on the counters.
 pub spec fn watched(cycles: [Cycle], rounds: [Round], events: [Event]) -> [Cycle] {
   cycles.filter(cycle => 0 <= cycle.round < rounds.size and counts_all(rounds[cycle.round], events))
@@ -36,9 +43,9 @@ pub spec fn counts_all(round: Round, events: [Event]) -> Bool {
   every event in events { matching.counts(round.assignment, event) }
 }
 
-// The work's cycles from `start` up to `end`, all in one round.
-pub spec fn stretch(work: Work, start: Int, end: Int, round: Int) -> [Cycle] {
-  range_list(start, end).map(at => Cycle { work, at, round })
+// The work's cycles from `start` up to `end`, all in one round and the same regions.
+pub spec fn stretch(work: Work, start: Int, end: Int, round: Int, nest: [Region]) -> [Cycle] {
+  range_list(start, end).map(at => Cycle { work, at, round, nest })
 }
 
 // The round whose turn it is, once a task that began with this rotation has run for this many

@@ -11,6 +11,7 @@ import ./events
 import ./figures
 import ./groups
 import ./history { goes_on_with, happened }
+import ./ledger { Ledger }
 import ./matching
 import ./meter { Meter, Round }
 import ./reading
@@ -27,6 +28,7 @@ pub type Group = groups.Group
 pub type Work = work.Work
 pub type TurnCycles = account.TurnCycles
 pub type Region = regions.Region
+pub type Part = regions.Part
 
 pub type Report = report.Report
 pub type Reading = reading.Reading
@@ -226,9 +228,7 @@ pub fn Juggler.read(self, task: Task, wanted: [Event]) -> Reading fails NotMeasu
     result.coverage.observed_cycles >= @laps(result.coverage.task_cycles) * @turn_length()
   }
 
-  if not @rounds.any(round => has_all(round.assignment, wanted)) {
-    fail NotMeasured { events: wanted }
-  }
+  @check_measured(wanted)
 
   spec past = @past(task)
   spec seen = history.watched(past, @rounds, wanted)
@@ -253,6 +253,22 @@ pub fn Juggler.report(self, task: Task) -> Report {
   report.take_report(@accounts[task.index].whole, @rounds, @groups)
 }
 
+// Reads one part of the tasks' runs so far, as if its cycles were a single task's whole run.
+pub fn Juggler.read_part(self, tasks: Tasks, part: Part, wanted: [Event]) -> Reading
+    fails NotMeasured {
+  require @has_tasks(tasks), @has_part(part)
+
+  @check_measured(wanted)
+  reading.take_reading(@pooled(tasks, part), @rounds, wanted)
+}
+
+// Reads every group for one part of the tasks' runs.
+pub fn Juggler.report_part(self, tasks: Tasks, part: Part) -> Report {
+  require @has_tasks(tasks), @has_part(part)
+
+  report.take_report(@pooled(tasks, part), @rounds, @groups)
+}
+
 // How many times the tasks have entered the region, including visits that are still under way.
 pub fn Juggler.entry_count(self, tasks: Tasks, region: Region) -> Int {
   require @has_tasks(tasks), @has_region(region)
@@ -267,6 +283,26 @@ pub fn Juggler.has_tasks(self, tasks: Tasks) -> Bool {
     :listed(list) => list.all(task => @has_task(task))
     :all => true
   }
+}
+
+// Whether the part's region, if it has one, is this Juggler's.
+pub fn Juggler.has_part(self, part: Part) -> Bool {
+  match part {
+    :in_all(region) | :own(region) => @has_region(region)
+    :whole | :outside => true
+  }
+}
+
+fn Juggler.check_measured(self, wanted: [Event]) fails NotMeasured {
+  if not @rounds.any(round => has_all(round.assignment, wanted)) {
+    fail NotMeasured { events: wanted }
+  }
+}
+
+fn Juggler.pooled(self, tasks: Tasks, part: Part) -> Ledger {
+  var pool = Ledger(@rounds)
+  for index in @indexes_of(tasks) { pool.add(@accounts[index].ledger(part)) }
+  pool
 }
 
 fn Juggler.indexes_of(self, tasks: Tasks) -> List<Int> {

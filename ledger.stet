@@ -17,6 +17,12 @@ pub fn Ledger.new(rounds: [Round]) -> Ledger {
   Ledger { tallies: List.filled(rounds.size, Tally {}), past: proof_only([]) }
 }
 
+// Pools the other's cycles with its own.
+pub fn Ledger.add(edit self, other: Ledger) {
+  for at, tally in other.tallies { @tallies[at] = @tallies[at].plus(tally) }
+  @past = proof_only(@past + other.past)
+}
+
 // All of its cycles, whatever was on the counters.
 pub fn Ledger.cycles(self) -> Int {
   claim every rounds: List<Round> {

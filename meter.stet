@@ -29,6 +29,18 @@ pub fn Round.new(assignment: Assignment) -> Round {
 // cover.
 pub data Tally { cycles: Int = 0, counts: [Int; counter_count] = [0; counter_count] }
 
+pub fn Tally.plus(self, other: Tally) -> Tally {
+  var sum = Tally { cycles: @cycles + other.cycles }
+  for counter, count in @counts { sum.counts[counter] = count + other.counts[counter] }
+  sum
+}
+
+pub fn Tally.minus(self, other: Tally) -> Tally {
+  var rest = Tally { cycles: @cycles - other.cycles }
+  for counter, count in @counts { rest.counts[counter] = count - other.counts[counter] }
+  rest
+}
+
 pub type Meter {
   processor: Processor = Processor(),
   last_readings: [u16; counter_count] = [0; counter_count],

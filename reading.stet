@@ -1,4 +1,4 @@
-// What is known about some events of one task.
+// What is known about some events, in one task's run or in the cycles that were chosen.
 
 import ./events { Event }
 import ./figures { Coverage, Ratio, Total, divided, is_quotient, is_scaled_from, scaled }
@@ -45,7 +45,7 @@ pub fn take_reading(ledger: Ledger, rounds: [Round], events: [Event]) -> Reading
   }
 }
 
-// The event's total for the task's whole run.
+// The event's total for all of the chosen cycles, observed or not.
 pub fn Reading.total(self, event: Event) -> Total fails NotInReading {
   claim succeeds == @has(event)
   claim if succeeds {

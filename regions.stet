@@ -12,6 +12,13 @@ pub fn new_region(index: Size) -> Region uses Random {
   Region { index, stamp: random_id(Int.max_value()) }
 }
 
+// Which of a task's cycles to read.
+pub type Part =
+  | whole
+  | in_all(Region)  // Those inside the region, each taken once however deeply it was nested.
+  | own(Region)     // Those in which the region was the innermost.
+  | outside         // Those in no region.
+
 // A task can't leave `region`, since it isn't the task's innermost. That's none if it's in no
 // region.
 pub data NotInnermost { region: Region, innermost: Region? }
@@ -24,5 +31,15 @@ pub NotInnermost is Shown {
     }
 
     "can't leave region {@region.index}: {why}"
+  }
+}
+
+// Whether the part has the cycles that a task runs inside these regions, listed outermost first.
+pub spec fn Part.covers(self, nest: [Region]) -> Bool {
+  match self {
+    :whole => true
+    :in_all(region) => nest.has(region)
+    :own(region) => nest.last() == region
+    :outside => nest.is_empty()
   }
 }

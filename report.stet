@@ -1,4 +1,5 @@
-// All of a task's readings, which print as a table.
+// Every group's reading, which print as a table. Cycles that were chosen by task and region are
+// treated here as one whole run.
 
 import unicode
 import ./events { Event }

@@ -1,14 +1,21 @@
 part of history
 
 // The cycles of a stretch add up to what the work does between its ends.
-pub proof fn stretch_adds_up(work: Work, start: Int, end: Int, round: Int, event: Event) {
+pub proof fn stretch_adds_up(
+  work: Work,
+  start: Int,
+  end: Int,
+  round: Int,
+  nest: [Region],
+  event: Event,
+) {
   require 0 <= start <= end <= work.cycles
   decreases end - start
 
-  claim happened(stretch(work, start, end, round), event)
+  claim happened(stretch(work, start, end, round, nest), event)
     == work.share(event, end) - work.share(event, start)
 
-  if start < end { stretch_adds_up(work, start, end - 1, round, event) }
+  if start < end { stretch_adds_up(work, start, end - 1, round, nest, event) }
 }
 
 // Cycles that are all in one round add to that round's, and to no other's.

@@ -4,7 +4,7 @@ import juggler { Group, Juggler, Region, Task }
 import sim
 import tasks { StopReport }
 
-type Call = enter | leave | entry_count
+type Call = enter | leave | entry_count | read | report
 
 fn one_group() -> Juggler { Juggler([Group { events: [:instructions] }]) }
 
@@ -15,6 +15,8 @@ fn panics(call: Call, counters: Juggler, task: Task, region: Region) -> Bool {
       :enter => own.enter(task, region)
       :leave => own.leave(task, region)
       :entry_count => _ = own.entry_count(:listed([task]), region)
+      :read => _ = own.read_part(:one(task), :in_all(region), [:instructions])
+      :report => _ = own.report_part(:listed([task]), :own(region))
     }
   }) catch StopReport(_) {
     return true
@@ -37,6 +39,15 @@ test "a call about a region refuses another Juggler's region or task" {
   sim.allow_panics(3)
   expect panics(call, a, task, theirs[0]) and panics(call, a, task, theirs[1])
   expect panics(call, a, b.add_task(), ours)
+}
+
+test "another Juggler's region is refused with no tasks, and with events that can't be read" {
+  var other = one_group()
+  region = other.add_region()
+  sim.allow_panics(1)
+  expect tasks.isolated(() => {
+    _ = one_group().read_part(:listed([]), :own(region), [:divides])
+  }) fails StopReport { .. }
 }
 
 test "a copy of a Juggler has the regions from before the copy, and not later ones" {

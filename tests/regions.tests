@@ -1,6 +1,8 @@
 // Marking regions, and reading the parts of a run.
 
-import juggler { Group, Juggler, NotInnermost }
+import juggler {
+  Coverage, Estimate, Event, Group, Juggler, NotInnermost, NotMeasured, Part, Tasks, Work,
+}
 
 // The two rotated groups both need counter 3, so they take turns.
 fn two_rounds(seed: Int) -> Juggler {
@@ -11,6 +13,20 @@ fn two_rounds(seed: Int) -> Juggler {
   ]
 
   Juggler(groups, 100, seed)
+}
+
+const rotated = [Event.l3_misses, :useful_prefetches]
+
+fn cycles_in(counters: Juggler, tasks: Tasks, part: Part) -> Int {
+  counters.read_part(tasks, part, []).coverage.task_cycles
+}
+
+// The cycles, the instructions, and l3_misses' total, count and observed cycles.
+fn row(counters: Juggler, tasks: Tasks, part: Part) -> Text {
+  instructions = counters.read_part(tasks, part, [:instructions]).total(:instructions)
+  cache = counters.read_part(tasks, part, [:l3_misses])
+  seen = "{cache.counts[0].observed} in {cache.coverage.observed_cycles}"
+  "{cache.coverage.task_cycles} | {instructions} | {cache.total(:l3_misses)} | {seen}"
 }
 
 test "a task can leave only its own innermost region" {
@@ -53,4 +69,120 @@ test "entries are added up over the chosen tasks, each taken once" {
   expect counters.entry_count(:listed([]), a) == 0
   expect counters.entry_count(:all, a) == 111
   expect counters.entry_count(:all, b) == 0
+}
+
+test "each part of a run with nested regions has its own figures" (seed: Int) {
+  var counters = two_rounds(seed)
+  task = counters.add_task()
+  (a, b) = (counters.add_region(), counters.add_region())
+  counters.run(task, Work(200, [(:instructions, 100), (:l3_misses, 20)]))
+  counters.enter(task, a)
+  counters.run(task, Work(400, [(:instructions, 800), (:l3_misses, 40)]))
+  counters.enter(task, b)
+  counters.run(task, Work(200, [(:instructions, 600), (:l3_misses, 100)]))
+  counters.leave(task, b)
+  counters.leave(task, a)
+
+  expect row(counters, :one(task), :whole) == "800 | 1,500 | ~160 | 80 in 400"
+  expect row(counters, :one(task), :in_all(a)) == "600 | 1,400 | ~140 | 70 in 300"
+  expect row(counters, :one(task), :own(a)) == "400 | 800 | ~40 | 20 in 200"
+  expect row(counters, :one(task), :in_all(b)) == "200 | 600 | ~100 | 50 in 100"
+  expect row(counters, :one(task), :own(b)) == "200 | 600 | ~100 | 50 in 100"
+  expect row(counters, :one(task), :outside) == "200 | 100 | ~20 | 10 in 100"
+  expect counters.read_part(:one(task), :in_all(a), [:l3_misses]).total(:l3_misses)
+    == :estimate(Estimate { value: 140, at_least: 70, at_most: 370 })
+}
+
+test "a recursive visit counts each cycle once, even while it's under way" (seed: Int) {
+  var counters = two_rounds(seed)
+  task = counters.add_task()
+  (a, b) = (counters.add_region(), counters.add_region())
+  for (region, cycles) in [(a, 10), (b, 20), (a, 40)] {
+    counters.enter(task, region)
+    counters.run(task, Work(cycles, []))
+  }
+
+  expect counters.leave(task, b) fails NotInnermost { .. }
+  counters.leave(task, a)
+  counters.run(task, Work(80, []))
+  counters.leave(task, b)
+  counters.run(task, Work(160, []))
+
+  for (region, in_all, own, entries) in [(a, 310, 210, 2), (b, 140, 100, 1)] {
+    expect cycles_in(counters, :one(task), :in_all(region)) == in_all
+    expect cycles_in(counters, :one(task), :own(region)) == own
+    expect counters.entry_count(:one(task), region) == entries
+  }
+
+  counters.leave(task, a)
+  expect counters.leave(task, a) fails NotInnermost { .. }
+}
+
+test "a short region misses a group, and one that's never entered has exact zeros" (seed: Int) {
+  var counters = two_rounds(seed)
+  task = counters.add_task()
+  (a, b) = (counters.add_region(), counters.add_region())
+  counters.enter(task, a)
+  counters.run(task, Work(50, [(:l3_misses, 10), (:useful_prefetches, 10)]))
+  counters.leave(task, a)
+  counters.run(task, Work(350, []))
+
+  in_a = rotated.map(event => "{counters.read_part(:one(task), :in_all(a), [event]).total(event)}")
+  whole = rotated.map(event => "{counters.read(task, [event]).total(event)}")
+  expect in_a.sorted() == ["10", "unobserved"] and whole.sorted() == ["~0", "~20"]
+  expect counters.entry_count(:one(task), b) == 0
+  for part in [Part.in_all(b), :own(b)] {
+    expect row(counters, :one(task), part) == "0 | 0 | 0 | 0 in 0"
+  }
+
+  for part in [Part.whole, :in_all(a), :own(a), :in_all(b), :own(b), :outside] {
+    expect counters.read_part(:one(task), part, rotated) fails NotMeasured { .. }
+  }
+}
+
+test "the counts of several tasks are pooled, and then scaled once" (seed: Int) {
+  var counters = two_rounds(seed)
+  (long, short) = (counters.add_task(), counters.add_task())
+  counters.run(long, Work(200, [(:l3_misses, 100), (:useful_prefetches, 100)]))
+  counters.run(short, Work(100, [(:l3_misses, 10), (:useful_prefetches, 10)]))
+  by_short = rotated.sorted_by(event => counters.read(short, [event]).coverage.observed_cycles)
+  (missed, seen) = (by_short[0], by_short[1])
+
+  both = counters.read_part(:listed([long, short]), :whole, [seen])
+  expect both.coverage == Coverage { observed_cycles: 200, task_cycles: 300 }
+  expect both.total(seen) == :estimate(Estimate { value: 90, at_least: 60, at_most: 160 })
+  one = counters.read_part(:all, :whole, [missed])
+  expect one.coverage == Coverage { observed_cycles: 100, task_cycles: 300 }
+  expect one.total(missed) == :estimate(Estimate { value: 150, at_least: 50, at_most: 250 })
+}
+
+test "a report's lines for the group `any` go by the chosen cycles" (seed: Int) {
+  var counters = Juggler(rotated.map(event => Group { events: [:instructions, event] }), 100, seed)
+  task = counters.add_task()
+  (short, long) = (counters.add_region(), counters.add_region())
+  for (region, cycles) in [(short, 50), (long, 150)] {
+    counters.enter(task, region)
+    counters.run(task, Work(cycles, [(:instructions, 2 * cycles)]))
+    counters.leave(task, region)
+  }
+
+  // One group saw all of the short region, so its own line is exact.
+  expect counters.report_part(:all, :own(short)).throughout.is_empty()
+  throughout = counters.report_part(:all, :own(long)).throughout
+  expect throughout.size == 1 and throughout[0].total(:instructions) == :exact(300)
+}
+
+test "a copy has each task still inside its regions, and goes its own way" {
+  var original = two_rounds(0)
+  task = original.add_task()
+  region = original.add_region()
+  original.enter(task, region)
+  original.run(task, Work(10, []))
+  var twin = copy original
+  original.leave(task, region)
+  original.run(task, Work(20, []))
+  twin.run(task, Work(40, []))
+  twin.leave(task, region)
+  expect [Part.own(region), :outside].map(part => cycles_in(original, :all, part)) == [10, 20]
+  expect [Part.own(region), :outside].map(part => cycles_in(twin, :all, part)) == [50, 0]
 }

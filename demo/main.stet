@@ -6,7 +6,7 @@ import random { Rng }
 import unicode
 
 // Related events share a group, so that their ratios come from the same cycles.
-const groups: List<Group> = [
+pub const groups: List<Group> = [
   Group { events: [:instructions], is_pinned: true },
   Group { events: [:branches, :branch_misses, :pipeline_flushes] },
   Group { events: [:calls, :return_misses] },

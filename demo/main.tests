@@ -1,3 +1,4 @@
+import juggler { Part, Tasks }
 import system { FakeLog, FakeStdout }
 
 test "the demo measures every event" {
@@ -56,5 +57,43 @@ test "tasks that are shorter than a turn see every group between them" {
 
     expect observers >= 60
     if group.events == [:l3_reads, :l3_misses] { expect observers <= 140 }
+  }
+}
+
+test "short tasks give cache figures when they're read together" {
+  var counters = Juggler(groups)
+  work = Work(8000, [(:instructions, 16_000), (:l3_reads, 400), (:l3_misses, 100)])
+  for _ in 0..1200 { counters.run(counters.add_task(), work) }
+
+  lines = "{counters.report_part(:all, :whole)}".lines().map(line => line.words().list().join(" "))
+  expect lines.has("0 instructions 19,200,000 exact 9,600,000 (100.0%)")
+  expect lines.has("7 l3_misses ~120,000 estimate 776,000 (8.0%)")
+  cache = counters.read_part(:all, :whole, [:l3_reads, :l3_misses])
+  expect "{cache.ratio(:l3_misses, :l3_reads)}" == "~0.2500"
+}
+
+fn instructions_in(counters: Juggler, tasks: Tasks, part: Part) -> juggler.Total {
+  counters.read_part(tasks, part, [:instructions]).total(:instructions)
+}
+
+test "a task stays in its region while it's switched out, and no other task is charged to it" {
+  var counters = Juggler(groups)
+  (first, second) = (counters.add_task(), counters.add_task())
+  a = counters.add_region()
+  counters.enter(first, a)
+  for _ in 0..1000 {
+    counters.run(first, Work(100_000, [(:instructions, 400_000)]))
+    counters.run(second, Work(70_000, [(:instructions, 70_000)]))
+  }
+
+  for tasks in [Tasks.all, :listed([first, second, first])] {
+    expect instructions_in(counters, tasks, :in_all(a)) == :exact(400_000_000)
+    expect instructions_in(counters, tasks, :outside) == :exact(70_000_000)
+    expect instructions_in(counters, tasks, :whole) == :exact(470_000_000)
+  }
+
+  expect instructions_in(counters, :one(second), :in_all(a)) == :exact(0)
+  for part in [Part.whole, :in_all(a), :own(a), :outside] {
+    expect instructions_in(counters, :listed([]), part) == :exact(0)
   }
 }

@@ -1,6 +1,6 @@
 // Compares the Juggler with a plain version, which has no counters to wrap and no alarm. It steps
 // through every cycle, shuffles a whole lap at once, and shares only the list of rounds with the
-// real one.
+// real one. It logs each piece of work with the regions that it ran in, and searches that log.
 
 import random { Rng }
 
@@ -8,9 +8,25 @@ import random { Rng }
 data Seen { cycles: Int = 0, counts: List<Int> }
 
 // `lap` has the events of each round, in the order of the task's current lap.
-data PlainTask { cycles: Int = 0, groups: List<Seen>, lap: List<List<Event>>, rng: Rng }
+data PlainTask {
+  cycles: Int = 0,
+  groups: List<Seen>,
+  lap: List<List<Event>>,
+  rng: Rng,
+  nest: List<Region> = [],
+  entered: List<Region> = [],
+  log: List<Logged> = [],
+}
+
+// A piece of work, with what each group saw of it.
+data Logged { nest: List<Region>, cycles: Int, groups: List<Seen> }
+
+fn unseen(wanted: [Group]) -> List<Seen> {
+  wanted.map(group => Seen { counts: group.events.map(_ => 0) })
+}
 
 fn run_plainly(edit task: PlainTask, wanted: [Group], turn_cycles: Int, piece: Work) {
+  var logged = Logged { nest: task.nest, cycles: piece.cycles, groups: unseen(wanted) }
   for cycle in 0..piece.cycles {
     if task.cycles % (task.lap.size * turn_cycles) == 0 {
       for place in 0..task.lap.size {
@@ -22,7 +38,7 @@ fn run_plainly(edit task: PlainTask, wanted: [Group], turn_cycles: Int, piece: W
     task.cycles += 1
     for index, group in wanted {
       if not group.events.all(event => on_counters.has(event)) { continue }
-      edit seen = task.groups[index]
+      edit seen = logged.groups[index]
       seen.cycles += 1
       for at, event in group.events {
         count = piece.count(event)
@@ -30,10 +46,59 @@ fn run_plainly(edit task: PlainTask, wanted: [Group], turn_cycles: Int, piece: W
       }
     }
   }
+
+  for index, seen in logged.groups {
+    task.groups[index].cycles += seen.cycles
+    for at, count in seen.counts { task.groups[index].counts[at] += count }
+  }
+
+  task.log.push(logged)
 }
 
-// Runs random work on two tasks in both versions, and compares every group after each piece.
-// Returns the plain version's tasks.
+// Enters or leaves a region in both versions, or tries to leave the wrong one.
+fn mark(edit rng: Rng, edit counters: Juggler, task: Task, edit plain: PlainTask) {
+  if counters.regions.is_empty() or (counters.regions.size < 3 and rng.chance(0.3)) {
+    _ = counters.add_region()
+  }
+
+  region = counters.regions[rng.below(counters.regions.size)]
+  if rng.chance(0.35) {
+    counters.enter(task, region)
+    plain.nest.push(region)
+    plain.entered.push(region)
+  } else if plain.nest.last() == region {
+    counters.leave(task, region)
+    plain.nest.pop()
+  } else {
+    expect counters.leave(task, region) fails NotInnermost { .. }
+  }
+}
+
+// `plain` has each of the chosen tasks once.
+fn compare_parts(counters: Juggler, tasks: Tasks, plain: [PlainTask]) {
+  log = plain.flat_map(task => task.log)
+  compare_part(counters, tasks, :whole, log)
+  compare_part(counters, tasks, :outside, log.filter(piece => piece.nest.is_empty()))
+  for region in counters.regions {
+    compare_part(counters, tasks, :in_all(region), log.filter(piece => piece.nest.has(region)))
+    compare_part(counters, tasks, :own(region), log.filter(piece => piece.nest.last() == region))
+    expect counters.entry_count(tasks, region)
+      == plain.sum(task => task.entered.count(each => each == region))
+  }
+}
+
+fn compare_part(counters: Juggler, tasks: Tasks, part: Part, log: [Logged]) {
+  for index, group in counters.groups {
+    found = counters.read_part(tasks, part, group.events)
+    expect found.coverage.task_cycles == log.sum(piece => piece.cycles)
+    expect found.coverage.observed_cycles == log.sum(piece => piece.groups[index].cycles)
+    expect found.counts.map(count => count.observed)
+      == List.filled_by(group.events.size, at => log.sum(piece => piece.groups[index].counts[at]))
+  }
+}
+
+// Runs random work and marks on two tasks in both versions, and compares every group after each
+// piece. Returns the plain version's tasks.
 fn compare(
   edit rng: Rng,
   wanted: [Group],
@@ -45,9 +110,13 @@ fn compare(
   var counters = Juggler(wanted, turn_cycles, seed)
   lap = counters.rounds.map(round => round.assignment.filter_map(event => event))
   tasks = [counters.add_task(), counters.add_task()]
-  unseen = wanted.map(group => Seen { counts: group.events.map(_ => 0) })
-  var plain =
-    tasks.map(task => PlainTask { groups: unseen, lap, rng: random.stream(seed, task.index) })
+  var plain = tasks.map(task => PlainTask {
+    groups: unseen(wanted),
+    lap,
+    rng: random.stream(seed, task.index),
+  })
+
+  var marking = random.new(seed)
   for _ in 0..pieces {
     who = rng.below(2)
     cycles = rng.below(if rng.chance(0.5) { 20 } else { most_cycles })
@@ -57,6 +126,10 @@ fn compare(
     )
     counters.run(tasks[who], piece)
     run_plainly(edit plain[who], wanted, turn_cycles, piece)
+    for _ in 0..marking.below(6) {
+      mark(edit marking, edit counters, tasks[who], edit plain[who])
+    }
+
     for index, group in wanted {
       found = counters.read(tasks[who], group.events)
       expect found.coverage.task_cycles == plain[who].cycles
@@ -64,6 +137,16 @@ fn compare(
         cycles: found.coverage.observed_cycles,
         counts: found.counts.map(count => count.observed),
       } == plain[who].groups[index]
+    }
+
+    match marking.below(3) {
+      0 => compare_parts(counters, :one(tasks[who]), [plain[who]])
+      1 => compare_parts(counters, :all, plain)
+      else => {
+        list = List.filled_by(marking.below(4), _ => tasks[marking.below(2)])
+        chosen = tasks.filter(task => list.has(task)).map(task => plain[task.index])
+        compare_parts(counters, :listed(list), chosen)
+      }
     }
   }
 

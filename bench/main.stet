@@ -1,4 +1,4 @@
-// Times task switches, a long run and planning. It panics if an exact total comes out wrong.
+// Times task switches, marking, a long run and planning. It panics if an exact total is wrong.
 
 import juggler { Event, Group, Juggler, Work }
 import random
@@ -12,10 +12,16 @@ fn busy(cycles: Size) -> Work {
   Work(cycles, Event.all.map(event => (event, Size(event.max_per_cycle * cycles - 1))))
 }
 
-fn time_switches(task_count: Size) {
+// Each task is inside `depth` different regions.
+fn time_switches(task_count: Size, depth: Size = 0) {
   switches = 20_000_000
   var counters = Juggler(thirty()), rng = random.new(1)
   tasks = List.filled_by(task_count, _ => counters.add_task())
+  for _ in 0..depth {
+    region = counters.add_region()
+    for task in tasks { counters.enter(task, region) }
+  }
+
   order = List.filled_by(1 << 20, _ => tasks[rng.below(task_count)])
   work = busy(100)
 
@@ -26,7 +32,8 @@ fn time_switches(task_count: Size) {
   total = tasks.sum(task => exact_micro_ops(counters, task))
   if total != switches * work.count(:micro_ops) { panic("the switches lost counts") }
   each_ns = elapsed.float_seconds() * 1e9 / F64(switches)
-  Console.print("a switch among {task_count.with_commas()} tasks: {each_ns.to_fixed(1)} ns")
+  setting = "{task_count.with_commas()} tasks, {depth.with_commas()} regions deep"
+  Console.print("a switch among {setting}: {each_ns.to_fixed(1)} ns")
 }
 
 // Each of these switches ends a turn, and so draws a round.
@@ -45,6 +52,49 @@ fn time_turns(groups: [Group]) {
   each_ns = elapsed.float_seconds() * 1e9 / F64(switches)
   rounds = counters.round_count().with_commas()
   Console.print("a switch that ends a turn, with {rounds} rounds: {each_ns.to_fixed(1)} ns")
+}
+
+// The time includes one switch for each visit.
+fn time_visits(groups: [Group], visits: Int) {
+  var counters = Juggler(groups)
+  task = counters.add_task()
+  for _ in 0..10 { counters.enter(task, counters.add_region()) }
+  region = counters.add_region()
+  work = busy(100)
+
+  start = Clock.monotonic()
+  for _ in 0..visits {
+    counters.enter(task, region)
+    counters.run(task, work)
+    counters.leave(task, region)
+  }
+
+  elapsed = Clock.monotonic() - start
+
+  cycles = counters.read_part(:all, :own(region), []).coverage.task_cycles
+  if cycles != visits * work.cycles { panic("the visits lost cycles") }
+  each_ns = elapsed.float_seconds() * 1e9 / F64(visits)
+  rounds = counters.round_count().with_commas()
+  Console.print("a visit to a region, with {rounds} rounds: {each_ns.to_fixed(1)} ns")
+}
+
+fn time_pooled_report(task_count: Size) {
+  var counters = Juggler(thirty())
+  region = counters.add_region()
+  work = busy(100)
+  for _ in 0..task_count {
+    task = counters.add_task()
+    counters.enter(task, region)
+    counters.run(task, work)
+  }
+
+  start = Clock.monotonic()
+  report = counters.report_part(:all, :in_all(region))
+  elapsed = Clock.monotonic() - start
+
+  cycles = report.readings[0].coverage.task_cycles
+  if cycles != task_count * work.cycles { panic("pooling lost cycles") }
+  Console.print("a region's report for {task_count.with_commas()} tasks: {elapsed}")
 }
 
 fn time_long_run() {
@@ -93,8 +143,12 @@ fn time_planning(groups: [Group]) {
 
 fn main() {
   for task_count in [2, 1000, 100_000] { time_switches(task_count) }
+  time_switches(2, depth: 10_000)
   time_turns(thirty())
   time_turns(every_group())
+  time_visits(thirty(), 5_000_000)
+  time_visits(every_group(), 2000)
+  time_pooled_report(100_000)
   time_long_run()
   time_planning(thirty())
   time_planning(every_group())

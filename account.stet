@@ -4,7 +4,7 @@
 // it could show a task the same few rounds forever.
 
 import ./events { Event }
-import ./history { goes_on_with, happened, in_part, round_after, stretch, takes_turns }
+import ./history { goes_on_with, happened, in_part, round_after, stays_in, stretch, takes_turns }
 import ./ledger { Ledger, tallies_stay_true }
 import ./marks { Marks }
 import ./meter { Meter, Round }
@@ -24,14 +24,14 @@ pub type Account {
   pub readonly marks: Marks = Marks(),
   pub readonly initial: ProofOnly<Rotation>,  // The rotation before it drew any turn.
 }
+  claim @marks.is_in_step()
 
 pub fn Account.new(rounds: [Round], stamp: Int, take rotation: Rotation) -> Account {
   proved require rotation.round_count() == rounds.size and rotation.starts_lap()
 
-  claim result.stamp == stamp
-    and result.whole.past.is_empty()
-    and result.whole.has_true_tallies(rounds)
+  claim result.stamp == stamp and result.whole.past.is_empty() and result.has_true_parts(rounds)
   claim every turn_cycles: TurnCycles { result.is_on_schedule(turn_cycles) }
+  claim result.marks.nest.is_empty() and result.marks.entered.is_empty()
   claim identical(result.initial, old rotation)
 
   spec initial = rotation
@@ -49,10 +49,11 @@ pub fn Account.run(
 ) {
   require @whole.is_for(rounds)
   proved require rounds.size > 0
-  proved require @whole.has_true_tallies(rounds) and @is_on_schedule(turn_cycles)
+  proved require @has_true_parts(rounds) and @is_on_schedule(turn_cycles)
 
-  claim @whole.has_true_tallies(rounds) and @is_on_schedule(turn_cycles)
+  claim @has_true_parts(rounds) and @is_on_schedule(turn_cycles)
   claim goes_on_with(old @whole.past, @whole.past, work, work.cycles)
+  claim stays_in(@whole.past, (old @whole.past).size, @marks.nest)
   claim every event: Event {
     happened(@whole.past, event) == happened(old @whole.past, event) + work.count(event)
   }
@@ -64,6 +65,7 @@ pub fn Account.run(
 
     // The task's past has grown by the part of the work that's done.
     invariant goes_on_with(old @whole.past, @whole.past, work, done)
+    invariant stays_in(@whole.past, (old @whole.past).size, @marks.nest)
     invariant every event: Event {
       happened(@whole.past, event) == happened(old @whole.past, event) + work.share(event, done)
     }
@@ -96,18 +98,44 @@ pub fn Account.run(
       @round = @rotation.draw()
     }
   }
+
+  proof marks.run_keeps_timing(@marks, old @whole.past, @whole.past, rounds)
 }
 
-pub fn Account.enter(edit self, region: Region) { @marks.enter(region, @whole) }
+pub fn Account.enter(edit self, region: Region) {
+  claim identical(self, Account { ..old self, marks: @marks })
+  claim every rounds: List<Round> {
+    if (old self).has_true_parts(rounds) { @has_true_parts(rounds) }
+  }
 
-pub fn Account.leave(edit self, region: Region) fails NotInnermost { @marks.leave(region, @whole) }
+  @marks.enter(region, @whole)
+}
+
+pub fn Account.leave(edit self, region: Region) fails NotInnermost {
+  claim identical(self, Account { ..old self, marks: @marks })
+  claim every rounds: List<Round> {
+    if (old self).has_true_parts(rounds) { @has_true_parts(rounds) }
+  }
+
+  @marks.leave(region, @whole)
+}
 
 // What has been counted in one part of the run so far.
 pub fn Account.ledger(self, part: Part) -> Ledger {
+  claim result.past == in_part(@whole.past, part)
+  claim every rounds: List<Round> {
+    if @has_true_parts(rounds) { result.has_true_tallies(rounds) }
+  }
+
   Ledger {
     tallies: @marks.stopwatch(part).into_tallies(@whole),
     past: proof_only(in_part(@whole.past, part)),
   }
+}
+
+// The tallies have just what happened, in the whole run and in each part of it.
+pub spec fn Account.has_true_parts(self, rounds: [Round]) -> Bool {
+  @whole.has_true_tallies(rounds) and @marks.times_every_part(@whole.past, rounds)
 }
 
 // The rounds have taken their turns so far, and the task will resume where it left off.

@@ -34,6 +34,10 @@ pub spec fn in_part(cycles: [Cycle], part: Part) -> [Cycle] {
   cycles.filter(cycle => part.covers(cycle.nest))
 }
 
+pub spec fn not_in_part(cycles: [Cycle], part: Part) -> [Cycle] {
+  cycles.filter(cycle => not part.covers(cycle.nest))
+}
+
 // The cycles in which all of the events were on the counters.
 pub spec fn watched(cycles: [Cycle], rounds: [Round], events: [Event]) -> [Cycle] {
   cycles.filter(cycle => 0 <= cycle.round < rounds.size and counts_all(rounds[cycle.round], events))
@@ -88,4 +92,9 @@ pub spec fn goes_on_with(before: [Cycle], after: [Cycle], work: Work, cycles: In
     and every at in before.size..after.size {
       after[at].work == work and after[at].at == at - before.size
     }
+}
+
+// From the cycle `start` on, the task was in just these regions.
+pub spec fn stays_in(cycles: [Cycle], start: Int, nest: [Region]) -> Bool {
+  every at, cycle in cycles { at < start or cycle.nest == nest }
 }

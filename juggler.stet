@@ -5,12 +5,14 @@
 
 pub module
 
+part proofs/juggler
+
 import clock { random_id }
 import ./account { Account }
 import ./events
 import ./figures
 import ./groups
-import ./history { goes_on_with, happened }
+import ./history { goes_on_with, happened, in_part }
 import ./ledger { Ledger }
 import ./matching
 import ./meter { Meter, Round }
@@ -74,7 +76,7 @@ pub type Juggler {
 
   // Every task takes the turns that were drawn for it, and its tallies hold what really happened.
   claim every each in @accounts { each.is_on_schedule(@turn_cycles) }
-  claim every each in @accounts { each.whole.has_true_tallies(@rounds) }
+  claim every each in @accounts { each.has_true_parts(@rounds) }
 
 // Plans how the groups will share the counters, and refuses one that could never be counted. The
 // seed decides the order of the turns, so the same one gives the same figures in every run.
@@ -213,15 +215,7 @@ pub fn Juggler.read(self, task: Task, wanted: [Event]) -> Reading fails NotMeasu
     reading.is_true_reading(result, @past(task), @rounds, wanted)
   }
 
-  // No count has more than happened, or lacks more than could have happened in the missed cycles.
-  claim if succeeds {
-    every count in result.counts {
-      0
-        <= happened(@past(task), count.event) - count.observed
-        <= count.event.max_per_cycle
-          * (result.coverage.task_cycles - result.coverage.observed_cycles)
-    }
-  }
+  claim if succeeds { reading.bounds_truth(result, @past(task)) }
 
   // No group is starved. It's observed for a whole turn in each lap of the rounds.
   claim if succeeds {
@@ -231,15 +225,7 @@ pub fn Juggler.read(self, task: Task, wanted: [Event]) -> Reading fails NotMeasu
   @check_measured(wanted)
 
   spec past = @past(task)
-  spec seen = history.watched(past, @rounds, wanted)
-  prove every event in wanted {
-    0
-      <= happened(past, event) - happened(seen, event)
-      <= event.max_per_cycle * (past.size - seen.size)
-  } by {
-    history.misses_at_most(past, @rounds, wanted, event)
-  }
-
+  proof history.all_miss_at_most(past, @rounds, wanted)
   proof history.is_not_starved(past, @rounds, wanted, @turn_cycles, @accounts[task.index].initial)
   reading.take_reading(@accounts[task.index].whole, @rounds, wanted)
 }
@@ -258,7 +244,20 @@ pub fn Juggler.read_part(self, tasks: Tasks, part: Part, wanted: [Event]) -> Rea
     fails NotMeasured {
   require @has_tasks(tasks), @has_part(part)
 
+  spec chosen = @chosen(tasks, part)
+
+  claim succeeds == @can_read(wanted)
+  claim if fails NotMeasured(refused) { refused.events == wanted }
+  claim if succeeds { reading.is_true_reading(result, chosen, @rounds, wanted) }
+  claim if succeeds { reading.bounds_truth(result, chosen) }
+
+  // Events that are in every round, as a pinned group's are, miss nothing.
+  claim if succeeds and (every event in wanted { @always_counts(event) }) {
+    result.coverage.is_complete()
+  }
+
   @check_measured(wanted)
+  proof history.all_miss_at_most(chosen, @rounds, wanted)
   reading.take_reading(@pooled(tasks, part), @rounds, wanted)
 }
 
@@ -266,12 +265,16 @@ pub fn Juggler.read_part(self, tasks: Tasks, part: Part, wanted: [Event]) -> Rea
 pub fn Juggler.report_part(self, tasks: Tasks, part: Part) -> Report {
   require @has_tasks(tasks), @has_part(part)
 
+  claim report.is_true_report(result, @chosen(tasks, part), @rounds, @groups)
+
   report.take_report(@pooled(tasks, part), @rounds, @groups)
 }
 
 // How many times the tasks have entered the region, including visits that are still under way.
 pub fn Juggler.entry_count(self, tasks: Tasks, region: Region) -> Int {
   require @has_tasks(tasks), @has_region(region)
+
+  claim result == @chosen_tasks(tasks).sum(index => @entered_at(index).count_of(region))
 
   @indexes_of(tasks).sum(index => @accounts[index].marks.entry_count(region))
 }
@@ -300,12 +303,31 @@ fn Juggler.check_measured(self, wanted: [Event]) fails NotMeasured {
 }
 
 fn Juggler.pooled(self, tasks: Tasks, part: Part) -> Ledger {
+  proved require @has_tasks(tasks)
+
+  claim result.past == @chosen(tasks, part) and result.has_true_tallies(@rounds)
+
   var pool = Ledger(@rounds)
-  for index in @indexes_of(tasks) { pool.add(@accounts[index].ledger(part)) }
+  indexes = @indexes_of(tasks)
+  for at, index in indexes {
+    invariant pool.has_true_tallies(@rounds)
+    invariant pool.past == in_part(@pasts(indexes[..at]), part)
+
+    spec before = pool
+    added = @accounts[index].ledger(part)
+    pool.add(added)
+    proof ledger.pooling_keeps_true(pool, before, added, @rounds)
+    prove @pasts(indexes[..at + 1]) == @pasts(indexes[..at]) + @accounts[index].whole.past
+  }
+
   pool
 }
 
 fn Juggler.indexes_of(self, tasks: Tasks) -> List<Int> {
+  proved require @has_tasks(tasks)
+
+  claim result == @chosen_tasks(tasks) by { lists_chosen_tasks(result, tasks, @accounts.size) }
+
   match tasks {
     :one(task) => [task.index]
     :listed(list) => {
@@ -339,6 +361,35 @@ pub spec fn Juggler.always_counts(self, event: Event) -> Bool {
 }
 
 // Every cycle that the task has run.
-pub spec fn Juggler.past(self, task: Task) -> [Cycle] {
-  if task.index < @accounts.size { @accounts[task.index].whole.past } else { [] }
+pub spec fn Juggler.past(self, task: Task) -> [Cycle] { @past_at(task.index) }
+
+// The cycles that the tasks have run in this part, one task after another.
+pub spec fn Juggler.chosen(self, tasks: Tasks, part: Part) -> [Cycle] {
+  in_part(@pasts(@chosen_tasks(tasks)), part)
+}
+
+// Each chosen task's index, once.
+spec fn Juggler.chosen_tasks(self, tasks: Tasks) -> [Int] {
+  range_list(0, @accounts.size).filter(index => tasks.includes(index))
+}
+
+pub spec fn Tasks.includes(self, index: Int) -> Bool {
+  match self {
+    :one(task) => task.index == index
+    :listed(list) => any task in list { task.index == index }
+    :all => true
+  }
+}
+
+spec fn Juggler.pasts(self, indexes: [Int]) -> [Cycle] {
+  indexes.flat_map(index => @past_at(index))
+}
+
+spec fn Juggler.past_at(self, index: Int) -> [Cycle] {
+  if 0 <= index < @accounts.size { @accounts[index].whole.past } else { [] }
+}
+
+// The region of each entry that the task with this index has made.
+spec fn Juggler.entered_at(self, index: Int) -> [Region] {
+  if 0 <= index < @accounts.size { @accounts[index].marks.entered } else { [] }
 }

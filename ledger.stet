@@ -19,6 +19,10 @@ pub fn Ledger.new(rounds: [Round]) -> Ledger {
 
 // Pools the other's cycles with its own.
 pub fn Ledger.add(edit self, other: Ledger) {
+  require other.tallies.size == @tallies.size
+
+  claim @past == old @past + other.past and are_sums(@tallies, old @tallies, other.tallies)
+
   for at, tally in other.tallies { @tallies[at] = @tallies[at].plus(tally) }
   @past = proof_only(@past + other.past)
 }
@@ -92,4 +96,10 @@ pub spec fn is_true_tally(tally: Tally, round: Round, cycles: [Cycle]) -> Bool {
   tally.cycles == cycles.size and every counter in 0..counter_count {
     if round.assignment[counter] is some(event) { tally.counts[counter] == happened(cycles, event) }
   }
+}
+
+pub spec fn are_sums(sums: [Tally], first: [Tally], second: [Tally]) -> Bool {
+  sums.size == first.size
+    and sums.size == second.size
+    and every at, sum in sums { sum.is_sum_of(first[at], second[at]) }
 }

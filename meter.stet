@@ -30,15 +30,25 @@ pub fn Round.new(assignment: Assignment) -> Round {
 pub data Tally { cycles: Int = 0, counts: [Int; counter_count] = [0; counter_count] }
 
 pub fn Tally.plus(self, other: Tally) -> Tally {
+  claim result.is_sum_of(self, other)
+
   var sum = Tally { cycles: @cycles + other.cycles }
   for counter, count in @counts { sum.counts[counter] = count + other.counts[counter] }
   sum
 }
 
 pub fn Tally.minus(self, other: Tally) -> Tally {
+  claim @is_sum_of(other, result)
+
   var rest = Tally { cycles: @cycles - other.cycles }
   for counter, count in @counts { rest.counts[counter] = count - other.counts[counter] }
   rest
+}
+
+pub spec fn Tally.is_sum_of(self, first: Tally, second: Tally) -> Bool {
+  @cycles == first.cycles + second.cycles and every counter in 0..counter_count {
+    @counts[counter] == first.counts[counter] + second.counts[counter]
+  }
 }
 
 pub type Meter {

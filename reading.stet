@@ -113,3 +113,11 @@ pub spec fn is_true_reading(
       reading.counts[at].event == event and reading.counts[at].observed == happened(seen, event)
     }
 }
+
+// No count has more than happened, or lacks more than could have happened in the missed cycles.
+pub spec fn bounds_truth(reading: Reading, past: [Cycle]) -> Bool {
+  missed = reading.coverage.task_cycles - reading.coverage.observed_cycles
+  every count in reading.counts {
+    0 <= happened(past, count.event) - count.observed <= count.event.max_per_cycle * missed
+  }
+}

@@ -178,7 +178,7 @@ pub proof fn is_not_starved(
 }
 
 // What wasn't watched can add nothing but what the processor could do in the missed cycles.
-pub proof fn misses_at_most(cycles: [Cycle], rounds: [Round], events: [Event], event: Event) {
+proof fn misses_at_most(cycles: [Cycle], rounds: [Round], events: [Event], event: Event) {
   spec seen = watched(cycles, rounds, events)
 
   claim 0
@@ -191,4 +191,31 @@ pub proof fn misses_at_most(cycles: [Cycle], rounds: [Round], events: [Event], e
     misses_at_most(cycles[..cycles.size - 1], rounds, events, event)
     if 0 <= last.at < last.work.cycles { keeps_to_rate(last.work, event, last.at, last.at + 1) }
   }
+}
+
+pub proof fn all_miss_at_most(cycles: [Cycle], rounds: [Round], events: [Event]) {
+  spec seen = watched(cycles, rounds, events)
+
+  claim every event in events {
+    0
+      <= happened(cycles, event) - happened(seen, event)
+      <= event.max_per_cycle * (cycles.size - seen.size)
+  } by {
+    misses_at_most(cycles, rounds, events, event)
+  }
+}
+
+// A part and the rest of the run have all of a round's cycles between them.
+pub proof fn part_splits_round(cycles: [Cycle], part: Part, round: Int) {
+  decreases cycles.size
+
+  spec inside = in_round(in_part(cycles, part), round)
+  spec rest = in_round(not_in_part(cycles, part), round)
+
+  claim in_round(cycles, round).size == inside.size + rest.size
+  claim every event: Event {
+    happened(in_round(cycles, round), event) == happened(inside, event) + happened(rest, event)
+  }
+
+  if cycles.size > 0 { part_splits_round(cycles[..cycles.size - 1], part, round) }
 }

@@ -54,3 +54,17 @@ proof fn tallies_cover_past(tallies: [Tally], rounds: [Round], past: [Cycle], fe
 
   if few > 0 { tallies_cover_past(tallies, rounds, past, few - 1) }
 }
+
+pub proof fn pooling_keeps_true(pool: Ledger, first: Ledger, second: Ledger, rounds: [Round]) {
+  require first.has_true_tallies(rounds), second.has_true_tallies(rounds)
+  require pool.past == first.past + second.past,
+    are_sums(pool.tallies, first.tallies, second.tallies)
+
+  claim pool.has_true_tallies(rounds)
+
+  prove every at in 0..rounds.size {
+    is_true_tally(pool.tallies[at], rounds[at], in_round(pool.past, at))
+  } by {
+    prove in_round(pool.past, at) == in_round(first.past, at) + in_round(second.past, at)
+  }
+}

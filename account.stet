@@ -8,7 +8,7 @@ import ./history { goes_on_with, happened, in_part, round_after, stays_in, stret
 import ./ledger { Ledger, tallies_stay_true }
 import ./marks { Marks }
 import ./meter { Meter, Round }
-import ./regions { NotInnermost, Part, Region }
+import ./regions { NotInnermost, Part, Region, are_among }
 import ./rotation { Rotation }
 import ./work { Work }
 
@@ -146,4 +146,14 @@ pub spec fn Account.is_on_schedule(self, turn_cycles: TurnCycles) -> Bool {
     and @round == round_after(@whole.past.size, turn_cycles, @initial)
     and @turn_used == @whole.past.size % turn_cycles
     and identical(@rotation, @initial.after(@whole.past.size / turn_cycles + 1))
+}
+
+// The task isn't in any other region, and has never run in one.
+pub spec fn Account.keeps_to(self, known: [Region]) -> Bool {
+  are_among(@marks.nest, known) and every cycle in @whole.past { are_among(cycle.nest, known) }
+}
+
+// They're the same apart from their marks.
+pub spec fn Account.has_same_run(self, other: Account) -> Bool {
+  identical(self, Account { ..other, marks: @marks })
 }

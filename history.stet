@@ -6,7 +6,7 @@ part proofs/history
 import ./events { Event }
 import ./matching
 import ./meter { Round }
-import ./regions { Part, Region }
+import ./regions { Part, Region, are_among, are_in_order }
 import ./rotation { Rotation, has_one_turn }
 import ./work { Work, keeps_to_rate }
 
@@ -97,4 +97,13 @@ pub spec fn goes_on_with(before: [Cycle], after: [Cycle], work: Work, cycles: In
 // From the cycle `start` on, the task was in just these regions.
 pub spec fn stays_in(cycles: [Cycle], start: Int, nest: [Region]) -> Bool {
   every at, cycle in cycles { at < start or cycle.nest == nest }
+}
+
+// `after` has all of the work's cycles and events more than `before` if it's charged for them, and
+// otherwise no more at all.
+pub spec fn gains(before: [Cycle], after: [Cycle], work: Work, is_charged: Bool) -> Bool {
+  after.size == before.size + (if is_charged { work.cycles } else { 0 }) and every event: Event {
+    happened(after, event)
+      == happened(before, event) + if is_charged { work.count(event) } else { 0 }
+  }
 }

@@ -12,7 +12,7 @@ import ./account { Account }
 import ./events
 import ./figures
 import ./groups
-import ./history { goes_on_with, happened, in_part }
+import ./history { goes_on_with, happened, in_part, stays_in }
 import ./ledger { Ledger }
 import ./matching
 import ./meter { Meter, Round }
@@ -78,6 +78,9 @@ pub type Juggler {
   claim every each in @accounts { each.is_on_schedule(@turn_cycles) }
   claim every each in @accounts { each.has_true_parts(@rounds) }
 
+  // No task is ever in a region but those that were handed out, which are all different.
+  claim regions.are_in_order(@regions) and every each in @accounts { each.keeps_to(@regions) }
+
 // Plans how the groups will share the counters, and refuses one that could never be counted. The
 // seed decides the order of the turns, so the same one gives the same figures in every run.
 pub fn Juggler.new(
@@ -99,7 +102,9 @@ pub fn Juggler.new(
   }
 
   claim if succeeds {
-    result.task_count() == 0 and every group in wanted { result.can_read(group.events) }
+    result.task_count() == 0
+      and result.all_regions().is_empty()
+      and every group in wanted { result.can_read(group.events) }
   }
 
   claim if succeeds {
@@ -132,7 +137,7 @@ pub fn Juggler.round_count(self) -> Size { @rounds.size }
 pub fn Juggler.add_task(edit self) -> Task uses Random {
   claim @has_task(result) and not (old self).has_task(result)
   claim result.index == (old self).task_count() and @task_count() == result.index + 1
-  claim @past(result).is_empty()
+  claim @past(result).is_empty() and @nest(result).is_empty() and @entered(result).is_empty()
   claim identical(self, Juggler { ..old self, accounts: old @accounts + [@accounts[result.index]] })
 
   // Nothing but these three numbers decides the order of the task's turns.
@@ -149,6 +154,9 @@ pub fn Juggler.has_task(self, task: Task) -> Bool {
 }
 
 pub fn Juggler.add_region(edit self) -> Region uses Random {
+  claim @has_region(result) and not (old self).has_region(result)
+  claim identical(self, Juggler { ..old self, regions: old @regions + [result] })
+
   region = regions.new_region(@regions.size)
   @regions.push(region)
   region
@@ -161,12 +169,27 @@ pub fn Juggler.has_region(self, region: Region) -> Bool { @regions.get(region.in
 pub fn Juggler.enter(edit self, task: Task, region: Region) {
   require @has_task(task), @has_region(region)
 
+  claim @nest(task) == (old self).nest(task) + [region]
+  claim @entered(task) == (old self).entered(task) + [region]
+  claim @differs_only_in_marks(old self, task)
+
   @accounts[task.index].enter(region)
 }
 
 // Ends the task's innermost visit, which has to be to this region.
 pub fn Juggler.leave(edit self, task: Task, region: Region) fails NotInnermost {
   require @has_task(task), @has_region(region)
+
+  spec innermost = (old self).nest(task).last()
+
+  claim succeeds == (innermost == region)
+  claim if fails NotInnermost(refused) {
+    identical(self, old self) and refused.region == region and refused.innermost == innermost
+  }
+
+  claim if succeeds { @nest(task) + [region] == (old self).nest(task) }
+  claim @entered(task) == (old self).entered(task)
+  claim @differs_only_in_marks(old self, task)
 
   @accounts[task.index].leave(region)
 }
@@ -179,6 +202,23 @@ pub fn Juggler.run(edit self, task: Task, piece: Work) {
   claim goes_on_with((old self).past(task), @past(task), piece, piece.cycles)
   claim every event: Event {
     happened(@past(task), event) == happened((old self).past(task), event) + piece.count(event)
+  }
+
+  // It stays in its regions. The work is added once to each part that it's in, for any tasks that
+  // include this one, and to nothing else.
+  claim identical(@accounts[task.index].marks, (old @accounts)[task.index].marks)
+  claim stays_in(@past(task), (old self).past(task).size, @nest(task))
+  claim every tasks: Tasks {
+    every part: Part {
+      history.gains(
+        (old self).chosen(tasks, part),
+        @chosen(tasks, part),
+        piece,
+        tasks.includes(task.index) and part.covers(@nest(task)),
+      )
+    }
+  } by {
+    work_joins_chosen(old self, self, task, piece, tasks, part, @accounts.size)
   }
 
   // Where the switches fall makes no difference to the order of its turns.
@@ -363,6 +403,31 @@ pub spec fn Juggler.always_counts(self, event: Event) -> Bool {
 // Every cycle that the task has run.
 pub spec fn Juggler.past(self, task: Task) -> [Cycle] { @past_at(task.index) }
 
+// The regions that the task is in, outermost first.
+pub spec fn Juggler.nest(self, task: Task) -> [Region] {
+  if task.index < @accounts.size { @accounts[task.index].marks.nest } else { [] }
+}
+
+// The region of each entry that the task has made.
+pub spec fn Juggler.entered(self, task: Task) -> [Region] { @entered_at(task.index) }
+
+pub spec fn Juggler.all_regions(self) -> [Region] { @regions }
+
+// No cycle has passed, no turn has moved and no other task has changed.
+spec fn Juggler.differs_only_in_marks(self, before: Juggler, task: Task) -> Bool {
+  @groups == before.groups
+    and identical(@rounds, before.rounds)
+    and @turn_cycles == before.turn_cycles
+    and @seed == before.seed
+    and identical(@meter, before.meter)
+    and @regions == before.regions
+    and @accounts.size == before.accounts.size
+    and every index, each in @accounts {
+      each.has_same_run(before.accounts[index])
+        and (index == task.index or identical(each, before.accounts[index]))
+    }
+}
+
 // The cycles that the tasks have run in this part, one task after another.
 pub spec fn Juggler.chosen(self, tasks: Tasks, part: Part) -> [Cycle] {
   in_part(@pasts(@chosen_tasks(tasks)), part)
@@ -389,7 +454,6 @@ spec fn Juggler.past_at(self, index: Int) -> [Cycle] {
   if 0 <= index < @accounts.size { @accounts[index].whole.past } else { [] }
 }
 
-// The region of each entry that the task with this index has made.
 spec fn Juggler.entered_at(self, index: Int) -> [Region] {
   if 0 <= index < @accounts.size { @accounts[index].marks.entered } else { [] }
 }

@@ -43,3 +43,12 @@ pub spec fn Part.covers(self, nest: [Region]) -> Bool {
     :outside => nest.is_empty()
   }
 }
+
+// Each is at its own index, so no two are the same.
+pub spec fn are_in_order(regions: [Region]) -> Bool {
+  every at, region in regions { region.index == at }
+}
+
+pub spec fn are_among(nest: [Region], regions: [Region]) -> Bool {
+  every region in nest { regions.get(region.index) == region }
+}

@@ -219,3 +219,24 @@ pub proof fn part_splits_round(cycles: [Cycle], part: Part, round: Int) {
 
   if cycles.size > 0 { part_splits_round(cycles[..cycles.size - 1], part, round) }
 }
+
+// Work that ran in just these regions is either wholly in a part or not in it at all.
+pub proof fn work_joins_part(
+  before: [Cycle],
+  after: [Cycle],
+  work: Work,
+  nest: [Region],
+  part: Part,
+) {
+  require before.is_prefix_of(after),
+    gains(before, after, work, true),
+    stays_in(after, before.size, nest)
+
+  claim gains(in_part(before, part), in_part(after, part), work, part.covers(nest))
+
+  added = after[before.size..]
+  prove after == before + added
+  prove every cycle in added { part.covers(cycle.nest) == part.covers(nest) }
+  prove in_part(added, part) == if part.covers(nest) { added } else { [] }
+  prove in_part(after, part) == in_part(before, part) + in_part(added, part)
+}

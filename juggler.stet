@@ -411,6 +411,8 @@ pub spec fn Juggler.nest(self, task: Task) -> [Region] {
 // The region of each entry that the task has made.
 pub spec fn Juggler.entered(self, task: Task) -> [Region] { @entered_at(task.index) }
 
+internal spec fn Juggler.all_rounds(self) -> [Round] { @rounds }
+
 pub spec fn Juggler.all_regions(self) -> [Region] { @regions }
 
 // No cycle has passed, no turn has moved and no other task has changed.

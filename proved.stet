@@ -1,10 +1,11 @@
-// Laws about whole sessions, in terms of nothing but the work that a caller supplied. This file is
-// only here for its proofs, and users can't import it.
+// Laws about whole sessions, most of them in terms of nothing but the work that a caller supplied.
+// This file is only here for its proofs, and users can't import it.
 
 import ./figures { is_quotient }
-import ./history { happened }
+import ./history { happened, owned_before, watched }
 import ./juggler {
-  Coverage, Event, Group, Juggler, NeverFits, NotMeasured, Ratio, Task, Total, TurnCycles, Work,
+  Coverage, Event, Group, Juggler, NeverFits, NotMeasured, Part, Ratio, Reading, Region, Task,
+  Tasks, Total, TurnCycles, Work,
 }
 
 // Any number of tasks run slices of work, in any order. We follow the one that's numbered `ours`.
@@ -16,7 +17,10 @@ pub data Session {
   ours: Size,
 }
 
-pub data Slice { task: Size, work: Work }
+// The task makes its marks before it runs the work. Some of them may be refused.
+pub data Slice { task: Size, work: Work, marks: List<Mark> = [] }
+
+pub data Mark { region: Size, is_entry: Bool }
 
 // A total that was observed throughout is exact, and is what really happened in our task. One that
 // was observed in part has that between its bounds. That's so whichever events are read, and
@@ -53,6 +57,75 @@ pub fn pinned_total(session: Session, group: Group, event: Event) -> Total {
 
   (counters, task) = play(session)
   counters.read(task, group.events).total(event)
+}
+
+// That's so for any tasks and any part of their runs too.
+pub fn pinned_part_total(
+  session: Session,
+  tasks: Tasks,
+  part: Part,
+  group: Group,
+  event: Event,
+) -> (Total, Juggler) {
+  require session.groups.has(group), group.is_pinned, group.events.has(event)
+
+  claim succeeds or fails NeverFits
+  claim if succeeds {
+    result.0 is :exact(total) and total == happened(result.1.chosen(tasks, part), event)
+  }
+
+  (counters, _) = play(session)
+  (counters.read_part(tasks, part, group.events).total(event), counters)
+}
+
+// Readings of the same tasks and events, with one in `own` for each region.
+pub data Breakdown { whole: Reading, outside: Reading, own: List<Reading> }
+
+// No cycle is lost or counted twice, whatever has been done with the Juggler.
+pub fn breakdown(counters: Juggler, regions: [Region], tasks: Tasks, events: [Event]) -> Breakdown {
+  proved require regions == counters.all_regions()
+
+  claim succeeds == counters.can_read(events)
+  claim if succeeds {
+    result.whole.coverage.task_cycles
+      == result.outside.coverage.task_cycles + result.own.sum(own => own.coverage.task_cycles)
+  }
+
+  claim if succeeds {
+    result.whole.coverage.observed_cycles
+      == result.outside.coverage.observed_cycles
+        + result.own.sum(own => own.coverage.observed_cycles)
+  }
+
+  claim if succeeds {
+    every event in events {
+      result.whole.count_of(event)
+        == result.outside.count_of(event) + result.own.sum(own => own.count_of(event))
+    }
+  }
+
+  spec run = counters.chosen(tasks, :whole)
+  whole = counters.read_part(tasks, :whole, events)
+  outside = counters.read_part(tasks, :outside, events)
+  var own = List<Reading>()
+  proof juggler.parts_are_of_whole(counters, tasks)
+  prove owned_before(run, 0) == counters.chosen(tasks, :outside)
+  for at, region in regions {
+    invariant owned_before(run, at).size
+      == outside.coverage.task_cycles + own.sum(each => each.coverage.task_cycles)
+    invariant watched(owned_before(run, at), counters.all_rounds(), events).size
+      == outside.coverage.observed_cycles + own.sum(each => each.coverage.observed_cycles)
+    invariant every event in events {
+      happened(watched(owned_before(run, at), counters.all_rounds(), events), event)
+        == outside.count_of(event) + own.sum(each => each.count_of(event))
+    }
+
+    proof history.owns_one_more(run, regions, at, counters.all_rounds(), events)
+    own.push(counters.read_part(tasks, :own(region), events))
+  }
+
+  prove owned_before(run, regions.size) == run
+  Breakdown { whole, outside, own }
 }
 
 // A ratio that was observed throughout is one true total over the other, and no other is exact.
@@ -100,7 +173,7 @@ pub fn group_coverage(session: Session, group: Group) -> (Coverage, Size) {
   (counters.read(task, group.events).coverage, counters.round_count())
 }
 
-// Each task is added when it's first needed, so some are added while others are under way.
+// Each task or region is added when it's first needed, so some are added while work is under way.
 fn play(session: Session) -> (Juggler, Task) fails NeverFits {
   claim if succeeds {
     is_planned_for(result.0, session) and has_run(result.0, result.1, session.slices, session.ours)
@@ -109,12 +182,20 @@ fn play(session: Session) -> (Juggler, Task) fails NeverFits {
   var counters = Juggler(session.groups, session.turn_cycles, session.seed), tasks = List<Task>()
   add_tasks(edit counters, edit tasks, session.ours)
   ours = tasks[session.ours]
+  var regions = List<Region>()
   for at, slice in session.slices {
     invariant is_planned_for(counters, session) and are_all_tasks(tasks, counters)
     invariant ours.index == session.ours
       and has_run(counters, ours, session.slices[..at], session.ours)
 
     add_tasks(edit counters, edit tasks, slice.task)
+    for mark in slice.marks {
+      invariant is_planned_for(counters, session) and are_all_tasks(tasks, counters)
+      invariant has_run(counters, ours, session.slices[..at], session.ours)
+
+      make_mark(edit counters, edit regions, tasks[slice.task], mark)
+    }
+
     counters.run(tasks[slice.task], slice.work)
   }
 
@@ -123,6 +204,15 @@ fn play(session: Session) -> (Juggler, Task) fails NeverFits {
 
 fn add_tasks(edit counters: Juggler, edit tasks: List<Task>, last: Size) {
   while tasks.size <= last { tasks.push(counters.add_task()) }
+}
+
+fn make_mark(edit counters: Juggler, edit regions: List<Region>, task: Task, mark: Mark) {
+  while regions.size <= mark.region { regions.push(counters.add_region()) }
+  if mark.is_entry {
+    counters.enter(task, regions[mark.region])
+  } else {
+    counters.leave(task, regions[mark.region]) catch _ {}
+  }
 }
 
 spec fn is_planned_for(counters: Juggler, session: Session) -> Bool {

@@ -29,3 +29,29 @@ test "a task that runs for a lap has seen every group" {
   expect group_coverage(following(0), prefetch)
     == (Coverage { observed_cycles: 100, task_cycles: 200 }, 2)
 }
+
+test "a session can have marks, and a pinned group is exact in a part of it" {
+  var session = following(0)
+  session.slices[2].marks = [
+    Mark { region: 1, is_entry: true },
+    Mark { region: 0, is_entry: false },
+  ]
+  expect pinned_total(session, always, :instructions) == :exact(600)
+  expect pinned_part_total(session, :all, :whole, always, :instructions).0 == :exact(900)
+  expect pinned_part_total(session, :all, :outside, always, :instructions).0 == :exact(600)
+}
+
+test "a run can be broken down by region" {
+  var counters = Juggler([cache, prefetch, always], 100)
+  task = counters.add_task()
+  regions = [counters.add_region(), counters.add_region()]
+  counters.run(task, Work(200, [(:l3_misses, 2)]))
+  for region, count in [20, 200] {
+    counters.enter(task, regions[region])
+    counters.run(task, Work(200, [(:l3_misses, count)]))
+  }
+
+  parts = breakdown(counters, regions, :all, [:l3_misses])
+  expect parts.whole.counts[0].observed == 111 and parts.outside.counts[0].observed == 1
+  expect parts.own.map(own => own.counts[0].observed) == [10, 100]
+}

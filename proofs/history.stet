@@ -240,3 +240,38 @@ pub proof fn work_joins_part(
   prove in_part(added, part) == if part.covers(nest) { added } else { [] }
   prove in_part(after, part) == in_part(before, part) + in_part(added, part)
 }
+
+// The cycles outside every region, and the own cycles of the first few regions.
+pub spec fn owned_before(cycles: [Cycle], few: Int) -> [Cycle] {
+  cycles.filter(cycle => cycle.nest.is_empty() or cycle.nest[cycle.nest.size - 1].index < few)
+}
+
+// Taking in one more region adds just its own cycles.
+pub proof fn owns_one_more(
+  cycles: [Cycle],
+  regions: [Region],
+  at: Int,
+  rounds: [Round],
+  events: [Event],
+) {
+  require 0 <= at < regions.size, are_in_order(regions)
+  require every cycle in cycles { are_among(cycle.nest, regions) }
+  decreases cycles.size
+
+  spec before = owned_before(cycles, at)
+  spec after = owned_before(cycles, at + 1)
+  spec own = in_part(cycles, :own(regions[at]))
+
+  claim after.size == before.size + own.size
+  claim watched(after, rounds, events).size
+    == watched(before, rounds, events).size + watched(own, rounds, events).size
+  claim every event: Event {
+    happened(watched(after, rounds, events), event)
+      == happened(watched(before, rounds, events), event)
+        + happened(watched(own, rounds, events), event)
+  }
+
+  if cycles.size > 0 {
+    owns_one_more(cycles[..cycles.size - 1], regions, at, rounds, events)
+  }
+}

@@ -63,3 +63,12 @@ proof fn work_joins_chosen(
     }
   }
 }
+
+internal proof fn parts_are_of_whole(counters: Juggler, tasks: Tasks) {
+  spec run = counters.chosen(tasks, :whole)
+
+  claim every part: Part { counters.chosen(tasks, part) == in_part(run, part) }
+  claim every cycle in run { regions.are_among(cycle.nest, counters.regions) }
+
+  prove run == counters.pasts(counters.chosen_tasks(tasks))
+}

@@ -350,14 +350,12 @@ fn Juggler.pooled(self, tasks: Tasks, part: Part) -> Ledger {
   var pool = Ledger(@rounds)
   indexes = @indexes_of(tasks)
   for at, index in indexes {
-    invariant pool.has_true_tallies(@rounds)
     invariant pool.past == in_part(@pasts(indexes[..at]), part)
 
     spec before = pool
     added = @accounts[index].ledger(part)
     pool.add(added)
     proof ledger.pooling_keeps_true(pool, before, added, @rounds)
-    prove @pasts(indexes[..at + 1]) == @pasts(indexes[..at]) + @accounts[index].whole.past
   }
 
   pool

@@ -107,7 +107,6 @@ pub proof fn run_keeps_timing(marks: Marks, before: [Cycle], after: [Cycle], rou
 
   claim marks.times_every_part(after, rounds)
 
-  prove after == before + after[before.size..]
   prove every part: Part { marks.stopwatch(part).times(part, after, rounds) } by {
     stopwatch.run_keeps_timing(marks.stopwatch(part), part, before, after[before.size..], rounds)
   }

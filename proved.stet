@@ -190,7 +190,6 @@ fn play(session: Session) -> (Juggler, Task) fails NeverFits {
 
     add_tasks(edit counters, edit tasks, slice.task)
     for mark in slice.marks {
-      invariant is_planned_for(counters, session) and are_all_tasks(tasks, counters)
       invariant has_run(counters, ours, session.slices[..at], session.ours)
 
       make_mark(edit counters, edit regions, tasks[slice.task], mark)

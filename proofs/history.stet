@@ -127,6 +127,8 @@ proof fn is_on_soon(cycles: [Cycle], turn_cycles: Int, initial: Rotation, round:
   prove turn <= next_turn <= turn + 2 * (initial.round_count() - 1)
   at = max(start, next_turn * turn_cycles)
   prove at <= last and at / turn_cycles == next_turn
+
+  // This is the cycle that the claim says exists.
   prove cycles[at].round == round
 }
 
@@ -238,7 +240,6 @@ pub proof fn work_joins_part(
   prove after == before + added
   prove every cycle in added { part.covers(cycle.nest) == part.covers(nest) }
   prove in_part(added, part) == if part.covers(nest) { added } else { [] }
-  prove in_part(after, part) == in_part(before, part) + in_part(added, part)
 }
 
 // The cycles outside every region, and the own cycles of the first few regions.

@@ -14,6 +14,7 @@ proof fn lists_chosen_tasks(indexes: [Int], tasks: Tasks, count: Int) {
 
   if count > 0 {
     if tasks.includes(count - 1) {
+      // The list rises, so that index can only be its last.
       prove indexes.last() == count - 1
       lists_chosen_tasks(indexes[..indexes.size - 1], tasks, count - 1)
     } else {
@@ -58,8 +59,6 @@ proof fn work_joins_chosen(
       prove indexes == earlier + [few - 1]
       prove before.pasts(indexes) == before.pasts(earlier) + before.past_at(few - 1)
       prove after.pasts(indexes) == after.pasts(earlier) + after.past_at(few - 1)
-    } else {
-      prove indexes == earlier
     }
   }
 }

@@ -61,10 +61,4 @@ pub proof fn pooling_keeps_true(pool: Ledger, first: Ledger, second: Ledger, rou
     are_sums(pool.tallies, first.tallies, second.tallies)
 
   claim pool.has_true_tallies(rounds)
-
-  prove every at in 0..rounds.size {
-    is_true_tally(pool.tallies[at], rounds[at], in_round(pool.past, at))
-  } by {
-    prove in_round(pool.past, at) == in_round(first.past, at) + in_round(second.past, at)
-  }
 }

@@ -36,7 +36,4 @@ pub proof fn run_keeps_timing(
   require every cycle in added { part.covers(cycle.nest) == stopwatch.is_running }
 
   claim stopwatch.times(part, past + added, rounds)
-
-  prove stopwatch.held(part, added).is_empty()
-  prove stopwatch.held(part, past + added) == stopwatch.held(part, past)
 }

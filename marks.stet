@@ -1,5 +1,7 @@
 // Where one task has been among the regions.
 
+part proofs/marks
+
 import ./history { Cycle, stays_in }
 import ./ledger { Ledger }
 import ./meter { Round }
@@ -29,20 +31,21 @@ pub fn Marks.enter(edit self, region: Region, whole: Ledger) {
 
   claim @nest == old @nest + [region] and @entered == old @entered + [region]
   claim @is_in_step()
-  claim every rounds: List<Round> {
-    if whole.has_true_tallies(rounds) and (old self).times_every_part(whole.past, rounds) {
-      @times_every_part(whole.past, rounds)
-    }
-  }
+  claim @keeps_timing(old self, whole)
 
   @press_innermost(whole)
   @nest.push(region)
+  proof nests_one_deeper(old @nest, @nest, region)
   edit visits = @visits.get_or_insert(region, Visits {})
   visits.own.press(whole)
   if visits.under_way == 0 { visits.in_all.press(whole) }
   visits.under_way += 1
   visits.entries += 1
   @entered = proof_only(@entered + [region])
+
+  // Taking this region apart from the others saves the prover a long search.
+  prove @is_in_step_for(region)
+  prove every other: Region { other == region or @is_in_step_for(other) }
 }
 
 pub fn Marks.leave(edit self, region: Region, whole: Ledger) fails NotInnermost {
@@ -55,11 +58,7 @@ pub fn Marks.leave(edit self, region: Region, whole: Ledger) fails NotInnermost 
 
   claim if succeeds { old @nest == @nest + [region] and @entered == old @entered }
   claim @is_in_step()
-  claim every rounds: List<Round> {
-    if whole.has_true_tallies(rounds) and (old self).times_every_part(whole.past, rounds) {
-      @times_every_part(whole.past, rounds)
-    }
-  }
+  claim @keeps_timing(old self, whole)
 
   if @nest.last() != region { fail NotInnermost { region, innermost: @nest.last() } }
   edit visits = @visits[region]
@@ -67,17 +66,30 @@ pub fn Marks.leave(edit self, region: Region, whole: Ledger) fails NotInnermost 
   if visits.under_way == 0 { visits.in_all.press(whole) }
   visits.own.press(whole)
   @nest.pop()
+  proof nests_one_deeper(@nest, old @nest, region)
   @press_innermost(whole)
+
+  // As in `enter`, this saves a long search.
+  prove @is_in_step_for(region)
+  prove every other: Region { other == region or @is_in_step_for(other) }
 }
 
 fn Marks.press_innermost(edit self, whole: Ledger) {
+  claim @keeps_timing(old self, whole)
+
   match @nest.last() {
     some(innermost) => @visits[innermost].own.press(whole)
     none => @outside.press(whole)
   }
 }
 
-pub fn Marks.entry_count(self, region: Region) -> Int { @visits.get(region)?.entries else 0 }
+pub fn Marks.entry_count(self, region: Region) -> Int {
+  proved require @is_in_step()
+
+  claim result == @entered.count_of(region)
+
+  @visits.get(region)?.entries else 0
+}
 
 pub fn Marks.stopwatch(self, part: Part) -> Stopwatch {
   match part {
@@ -90,24 +102,25 @@ pub fn Marks.stopwatch(self, part: Part) -> Stopwatch {
 
 // The visits are counted correctly, and a stopwatch runs just when the task is in its part.
 pub spec fn Marks.is_in_step(self) -> Bool {
-  (every region: Region {
-    @entry_count(region) == @entered.count_of(region)
-      and (@visits.get(region)?.under_way else 0) == @nest.count_of(region)
-  }) and every part: Part { @stopwatch(part).is_running == part.covers(@nest) }
+  @outside.is_running == @nest.is_empty() and every region: Region { @is_in_step_for(region) }
+}
+
+spec fn Marks.is_in_step_for(self, region: Region) -> Bool {
+  visits = @visits.get(region) else return not @nest.has(region) and @entered.count_of(region) == 0
+  visits.entries == @entered.count_of(region)
+    and visits.under_way == @nest.count_of(region)
+    and visits.in_all.is_running == @nest.has(region)
+    and visits.own.is_running == (@nest.last() == region)
 }
 
 pub spec fn Marks.times_every_part(self, past: [Cycle], rounds: [Round]) -> Bool {
   every part: Part { @stopwatch(part).times(part, past, rounds) }
 }
 
-// The stopwatches stay right as the task runs, though nothing touches them.
-pub proof fn run_keeps_timing(marks: Marks, before: [Cycle], after: [Cycle], rounds: [Round]) {
-  require marks.is_in_step(), marks.times_every_part(before, rounds)
-  require before.is_prefix_of(after), stays_in(after, before.size, marks.nest)
-
-  claim marks.times_every_part(after, rounds)
-
-  prove every part: Part { marks.stopwatch(part).times(part, after, rounds) } by {
-    stopwatch.run_keeps_timing(marks.stopwatch(part), part, before, after[before.size..], rounds)
+spec fn Marks.keeps_timing(self, before: Marks, whole: Ledger) -> Bool {
+  every rounds: List<Round> {
+    if whole.has_true_tallies(rounds) and before.times_every_part(whole.past, rounds) {
+      @times_every_part(whole.past, rounds)
+    }
   }
 }

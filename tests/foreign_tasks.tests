@@ -69,3 +69,13 @@ test "a task from another Juggler is refused in a test with generated inputs" (c
   sim.allow_panics(1)
   expect panics(:run, a, b.add_task())
 }
+
+test "a list is refused if any task in it is another Juggler's, even one whose index repeats" {
+  var a = one_group(), b = one_group()
+  (ours, theirs) = (a.add_task(), b.add_task())
+  expect a.has_tasks(:listed([ours, ours])) and not a.has_tasks(:listed([ours, theirs, ours]))
+  sim.allow_panics(1)
+  expect tasks.isolated(() => {
+    _ = a.report_part(:listed([ours, theirs, ours]), :whole)
+  }) fails StopReport { .. }
+}

@@ -2,11 +2,12 @@
 A Stet package that shares a simulated processor's four 16-bit event counters among many
 measurements. It matches groups of events to the counters that can count them, rotates the groups,
 extends the wrapping counts and saves them at each task switch. Every figure says how long it was
-really observed, and whether it's an estimate.
+really observed, and whether it's an estimate. Figures can be for a region of code, and for many
+tasks together.
 
 ## Use it
 Add it to your project with `stet add PATH_TO_THIS_FOLDER perf/juggler`. Then put `may use Random`
-below its entry in your package.stet, since each task gets a random stamp.
+below its entry in your package.stet, since each task and region gets a random stamp.
 
 ```stet
 import perf/juggler { Group, Juggler, Work }
@@ -50,7 +51,7 @@ it with `stet build demo/main.stet -o tmp/demo`, and run `tmp/demo`.
 | `Juggler(groups, turn_cycles, seed)` | Packs the groups into *rounds*, which take turns on the counters. A turn is 10,007 cycles unless you say otherwise. The seed decides the order of the turns. It's any Int, and 0 unless you give one. The call fails with `NeverFits` if a group can't fit, by itself or beside the pinned groups, which are in every round. |
 | `Work(cycles, counts)` | Describes a stretch of execution, with its events spread evenly. It fails with `TooFrequent` if the processor couldn't go that fast. |
 | `add_task()` | Returns a new task, which is only good for this Juggler. |
-| `has_task(task)` | Says whether a task is this Juggler's. `run`, `read` and `report` panic if it isn't. |
+| `has_task(task)` | Says whether a task is this Juggler's. The other calls that take a task panic if it isn't. |
 | `run(task, work)` | Switches to the task, runs the work and saves the counts. |
 | `read(task, events)` | Returns a `Reading` of the task so far, over the cycles in which all of those events were on. It fails with `NotMeasured` if they never share a round, so put related events in one group. |
 | `report(task)` | Returns a `Reading` for each group, and prints as a table. If rotated groups keep an event on for the whole run between them, its exact total is added, under the group `any`. |
@@ -80,28 +81,122 @@ rotated event covers only that event's cycles.
 
 events.stet lists the thirty events, the counters that each can use and its top speed.
 
+## Regions, and many tasks
+To see where the cycles go, have tasks enter and leave *regions* between their pieces of work. Each of
+these tasks is too short to see every group, but together they do.
+
+```stet
+import perf/juggler { Group, Juggler, Part, Work }
+
+fn main() {
+  var counters = Juggler([
+    Group { events: [:instructions], is_pinned: true },
+    Group { events: [:branches, :branch_misses] },
+    Group { events: [:l3_reads, :l3_misses] },
+  ])
+
+  query = counters.add_region()
+  scan = counters.add_region()
+  for _ in 0..1000 {
+    request = counters.add_task()
+    counters.run(request, Work(1000, [(:instructions, 1500)]))
+    counters.enter(request, query)
+    counters.run(request, Work(2000, [(:instructions, 4800), (:branches, 600)]))
+    counters.enter(request, scan)
+    counters.run(request, Work(4000, [(:instructions, 2400), (:l3_reads, 200), (:l3_misses, 80)]))
+    counters.leave(request, scan)
+    counters.leave(request, query)
+  }
+
+  Console.print("{counters.report_part(:all, :in_all(query))}")
+  Console.print("scans: {counters.entry_count(:all, scan)}")
+  for (name, part) in [("query", Part.own(query)), ("scan", :own(scan)), ("the rest", :outside)] {
+    reading = counters.read_part(:all, part, [:instructions])
+    Console.print("{name}: {reading.per_cycle(:instructions)} instructions a cycle")
+  }
+}
+```
+```text
+group  event              total  figure       cycles observed
+    0  instructions   7,200,000  exact     6,000,000 (100.0%)
+    1  branches        ~600,000  estimate   3,102,000 (51.7%)
+    1  branch_misses         ~0  estimate   3,102,000 (51.7%)
+    2  l3_reads        ~200,000  estimate   2,898,000 (48.3%)
+    2  l3_misses        ~80,000  estimate   2,898,000 (48.3%)
+
+scans: 1000
+query: 2.4000 instructions a cycle
+scan: 0.6000 instructions a cycle
+the rest: 1.5000 instructions a cycle
+```
+
+| Call | What it does |
+|-|-|
+| `add_region()` | Returns a new region, which is only good for this Juggler. Any of its tasks may enter it. |
+| `has_region(region)` | Says whether a region is this Juggler's. The other calls that take a region panic if it isn't. `has_tasks(tasks)` and `has_part(part)` ask the same of the choices below. |
+| `enter(task, region)` | Makes the region the task's innermost. Regions nest to any depth, even inside themselves, and a task stays in them while it's switched out. |
+| `leave(task, region)` | Ends the task's innermost visit. If that isn't to this region, it fails with `NotInnermost` and changes nothing. |
+| `read_part(tasks, part, events)` | Is like `read`, over the chosen cycles. |
+| `report_part(tasks, part)` | Is like `report`, over the chosen cycles. |
+| `entry_count(tasks, region)` | How many times those tasks have entered the region. |
+
+`tasks` is a `Tasks`: `:one(task)`, `:listed([first, second])` or `:all`. A task that's listed twice
+counts once. `part` is a `Part` of their runs so far, which includes visits that are still under way:
+
+| Part | Its cycles |
+|-|-|
+| `:whole` | All of them |
+| `:in_all(region)` | Those inside the region, each counted once however deeply it was nested |
+| `:own(region)` | Those in which the region was the task's innermost |
+| `:outside` | Those in no region |
+
+The chosen cycles are treated as one task's whole run, and a reading's `coverage.task_cycles` is how
+many they are. Their counts are pooled and then scaled once, so estimates needn't add up, though the
+unscaled counts do. No cycles at all give exact totals of 0.
+
+Marking takes no simulated cycles and never moves a turn, so it changes no figure for a whole run.
+**A short or rare region may therefore never see some group,** however long its task runs, and that
+group's events are then `:unobserved` there. Read it over more visits or tasks, or pin the group.
+
 ## Speed
 A task switch reads each counter once and adds to one record. It never clears or restores a count.
-The end of a turn draws just the next round, so no switch pays for shuffling a whole lap. These are
-bench/main.stet's best times on one core of a busy machine, including simulating the processor:
+The end of a turn draws just the next round, so no switch pays for shuffling a whole lap. Nor does it
+touch any region: entering and leaving do that work, in time that grows with the number of rounds but
+not with the depth. These are bench/main.stet's best times on one core of a busy machine, including
+simulating the processor:
 
 | Job | Time |
 |-|-|
 | A switch, with thirty measurements and up to 1,000 tasks | about 30 ns |
-| The same with 100,000 tasks, which don't fit in the cache | about 120 ns |
+| The same with 100,000 tasks, which don't fit in the cache | about 160 ns |
+| The same with 2 tasks, each inside 10,000 regions | about 30 ns |
 | A switch that ends a turn, with 10 rounds | about 40 ns |
 | The same with 22,304 rounds | about 60 ns |
+| A visit (entering, one switch and leaving), with 10 rounds | about 300 ns |
+| The same with 22,304 rounds | about 0.5 ms |
+| A region's report for 100,000 tasks, with 10 rounds | 55 ms |
 | A run of 10^12 cycles, in which a counter wraps 122 million times | 8 s |
 | Planning thirty groups | 0.03 ms |
 | Planning all 26,658 groups that can fit | 3 s |
 
-A task takes 48 bytes for each round, and keeps them as long as the Juggler lives. A reading looks at
-every round, so a report takes 0.02 ms for thirty groups, and about 12 s for all 26,658.
+A reading looks at every round, so a report takes 0.02 ms for thirty groups, and about 12 s for all
+26,658. `read_part` and `report_part` first add up every round of each chosen task, once.
+
+| What takes memory | Bytes |
+|-|-|
+| A task | 48 for each round, and about 250 more |
+| A region | 16 |
+| Each region that a task has entered, however often | 80 for each round, and about 200 more |
+| Once more for a task that has entered any region | 40 for each round, and about 100 more |
+| Each level of a task's deepest nesting | 16 |
+
+All of that is kept as long as the Juggler lives. Repeating a visit takes no more, and a task takes
+none for a region that it never entered.
 
 ## What's proved
 The claims judge each count against a record of every cycle that its task ran (history.stet), which
 only the proofs keep. proved.stet states the main results for whole sessions, with any number of
-tasks and any seed. The numbers are those of the rules in NOTES.md.
+tasks, any marking of regions and any seed. The numbers are those of the rules in NOTES.md.
 
 - A reading's counts are just what happened in one set of the task's cycles: those in which all of
   its events were on the counters. Its coverage is how many those were, and how many the task ran.
@@ -129,13 +224,22 @@ tasks and any seed. The numbers are those of the rules in NOTES.md.
   length, the seed and how many tasks were added before it (8).
 - A report has each group's reading. It has one more for each measured event that was on for the
   whole run though none of its groups was, and no others.
+- A reading or a report of a part is just as true of the chosen cycles, with each chosen task taken
+  once. Its bounds hold, it's refused for the same events, and a pinned group's totals are exact in
+  every part and for any tasks (4, 10).
+- Work is charged once to each part that its task is in, for any tasks that include it, and to nothing
+  else. The regions' own cycles and those outside add up to the whole run's, and so do their observed
+  cycles and their unscaled counts (9).
+- Entering and leaving change only that task's regions. They take no cycles and move no turn. Leaving
+  fails exactly when the region isn't the innermost, and then changes nothing. `entry_count` is how
+  often the chosen tasks entered.
 
 Otherwise the proofs cover just the calls that return. They take as given the data sheet in
 events.stet, and that work spreads its events evenly. They don't say how near an estimate is to the
 truth, beyond its bounds.
 
 ## What's checked at run time
-- That a task is this Juggler's own (5). A task from another one gets through only if its random
+- That a task (5) or a region is this Juggler's own. One from another gets through only if its random
   stamp matches, which is one chance in 2^63.
 - Overflow of the 64-bit totals, which would take at least 2^60 cycles.
 
@@ -144,11 +248,15 @@ truth, beyond its bounds.
 - That every round is equally likely to get each place in a lap, whatever happened in other laps and
   tasks or with the next seed, and so that a long loop's estimates come near the truth.
 - That two whole runs with the same seed give equal figures, as does a copy that's made partway (8).
-- That tasks of different Jugglers get different stamps, and are refused.
-- That running, reading and reporting don't panic except on a foreign task or an overflow.
+- That a copy keeps its regions, with each task still inside its own.
+- That tasks and regions of different Jugglers get different stamps, and are refused.
+- That running, marking, reading and reporting don't panic, except on a foreign task or region or an
+  overflow.
+- That a million visits from inside 10,000 regions take under 10 s. The other times, and the memory,
+  are only measured.
 - Who gets a round's spare counters. The packing is greedy, and may use more rounds than it has to.
 - Which group a refusal names, when several that aren't pinned can't fit.
 - All printed text. Reports of random runs are compared with their readings, and printed ratios of
   every size with their values.
 
-The proved counts are also compared with a cycle-by-cycle version, on random groups and seeds.
+The proved counts are also compared with a cycle-by-cycle version, on random groups, seeds and marks.

@@ -1,7 +1,7 @@
 // Shares a simulated processor's four event counters among many measurements.
 //
 // Make a Juggler from groups of events, add tasks, run their work in any order, and then take
-// readings. README.md has an example.
+// readings. Tasks can mark regions, to have those read separately. README.md has examples.
 
 pub module
 

@@ -1,6 +1,6 @@
 // The examples in README.md.
 
-import juggler { Group, Juggler, Work }
+import juggler { Group, Juggler, Part, Work }
 
 fn three_groups() -> Juggler {
   Juggler([
@@ -40,4 +40,34 @@ test "the first example prints the same with each piece of work in a region" {
   expect "{counters.report_part(:one(editor), :in_all(region))}" == report
   expect "{counters.report_part(:one(editor), :own(region))}" == report
   expect counters.entry_count(:all, region) == 200
+}
+
+test "the second example has the figures that are shown" {
+  var counters = three_groups()
+  query = counters.add_region()
+  scan = counters.add_region()
+  for _ in 0..1000 {
+    request = counters.add_task()
+    counters.run(request, Work(1000, [(:instructions, 1500)]))
+    counters.enter(request, query)
+    counters.run(request, Work(2000, [(:instructions, 4800), (:branches, 600)]))
+    counters.enter(request, scan)
+    counters.run(request, Work(4000, [(:instructions, 2400), (:l3_reads, 200), (:l3_misses, 80)]))
+    counters.leave(request, scan)
+    counters.leave(request, query)
+  }
+
+  expect "{counters.report_part(:all, :in_all(query))}".lines() == [
+    "group  event              total  figure       cycles observed",
+    "    0  instructions   7,200,000  exact     6,000,000 (100.0%)",
+    "    1  branches        ~600,000  estimate   3,102,000 (51.7%)",
+    "    1  branch_misses         ~0  estimate   3,102,000 (51.7%)",
+    "    2  l3_reads        ~200,000  estimate   2,898,000 (48.3%)",
+    "    2  l3_misses        ~80,000  estimate   2,898,000 (48.3%)",
+  ]
+
+  expect counters.entry_count(:all, scan) == 1000
+  for (shown, part) in [("2.4000", Part.own(query)), ("0.6000", :own(scan)), ("1.5000", :outside)] {
+    expect "{counters.read_part(:all, part, [:instructions]).per_cycle(:instructions)}" == shown
+  }
 }

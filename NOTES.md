@@ -24,6 +24,9 @@ None.
 10. A reading's counts are just what happened in those of the chosen cycles in which all of its events
     were on. So a pinned group is exact in every region and for any tasks, whatever the wraps and
     switches.
+11. Every reading, report and entry count for all tasks is the same just after a task ends as it was
+    just before.
+12. An ended task stays refused, however many tasks are added later.
 
 ## Other rules
 - The processor is the package's own: thirty events, four counters of 16 bits, a clock and an alarm.
@@ -50,7 +53,14 @@ None.
   that's added to either one afterward is no good for the other.
 - Every entry to a region is counted, even if the task was already in it, runs no cycles there or
   hasn't left yet.
-- "All tasks" means those that the Juggler has when it's asked.
+- "All tasks" means every task that has been added so far, including the ended ones. In every other
+  way an ended task is a foreign one, even to the call that ends it.
+- A task may be ended at any time between pieces of work. That takes no simulated cycles, ends any
+  visits that are under way, and leaves the task going in a copy of the Juggler.
+- A task's `index` is how many tasks were added before it, including the ended ones. So ending a task
+  changes neither the turns of later ones nor how they sort.
+- Memory, and the time to read all tasks, may grow with the regions and with the most tasks that were
+  ever going at once, but not with the number that have ended.
 - A reading's `task_cycles` is the number of chosen cycles, however many tasks they came from.
 - Spare counters in a round go to the groups that have had the fewest turns, so some groups are
   observed for longer than others.

@@ -91,6 +91,9 @@ pub fn Marks.entry_count(self, region: Region) -> Int {
   @visits.get(region)?.entries else 0
 }
 
+// Each region that the task has ever entered, once.
+pub fn Marks.visited(self) -> List<Region> { @visits.keys() }
+
 pub fn Marks.stopwatch(self, part: Part) -> Stopwatch {
   match part {
     :whole => Stopwatch(is_running: true)

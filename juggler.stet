@@ -9,6 +9,7 @@ part proofs/juggler
 
 import clock { random_id }
 import ./account { Account }
+import ./archive { Archive }
 import ./events
 import ./figures
 import ./groups
@@ -57,7 +58,7 @@ pub type Task { pub readonly index: Size, stamp: Int }
 
 Task is Ordered
 
-// Whose cycles to read. A task that's listed twice counts once.
+// Whose cycles to read. A task that's listed twice counts once, and `all` includes the ended ones.
 pub type Tasks = one(Task) | listed(List<Task>) | all
 
 pub type Juggler {
@@ -66,20 +67,31 @@ pub type Juggler {
   turn_cycles: TurnCycles,
   seed: Int,
   meter: Meter = Meter(),
-  accounts: List<Account> = [],
+  accounts: List<Account?> = [],  // A task's account is removed when it ends.
+  ended: Archive = Archive(),
   regions: List<Region> = [],
 }
-  claim @rounds.size > 0 and every each in @accounts { each.whole.is_for(@rounds) }
+  claim @rounds.size > 0
+  claim every held in @accounts {
+    if held is some(each) { each.whole.is_for(@rounds) }
+  }
 
   // No counter is ever given an event that it can't count.
   claim every round in @rounds { matching.is_legal(round.assignment) }
 
   // Every task takes the turns that were drawn for it, and its tallies hold what really happened.
-  claim every each in @accounts { each.is_on_schedule(@turn_cycles) }
-  claim every each in @accounts { each.has_true_parts(@rounds) }
+  claim every held in @accounts {
+    if held is some(each) { each.is_on_schedule(@turn_cycles) }
+  }
+  claim every held in @accounts {
+    if held is some(each) { each.has_true_parts(@rounds) }
+  }
 
   // No task is ever in a region but those that were handed out, which are all different.
-  claim regions.are_in_order(@regions) and every each in @accounts { each.keeps_to(@regions) }
+  claim regions.are_in_order(@regions)
+  claim every held in @accounts {
+    if held is some(each) { each.keeps_to(@regions) }
+  }
 
 // Plans how the groups will share the counters, and refuses one that could never be counted. The
 // seed decides the order of the turns, so the same one gives the same figures in every run.
@@ -141,16 +153,26 @@ pub fn Juggler.add_task(edit self) -> Task uses Random {
   claim identical(self, Juggler { ..old self, accounts: old @accounts + [@accounts[result.index]] })
 
   // Nothing but these three numbers decides the order of the task's turns.
-  claim identical(@accounts[result.index].initial, Rotation(@rounds.size, @seed, result.index))
+  claim identical(@initial(result), Rotation(@rounds.size, @seed, result.index))
 
   task = Task { index: @accounts.size, stamp: random_id(Int.max_value()) }
   @accounts.push(Account(@rounds, task.stamp, Rotation(@rounds.size, @seed, task.index)))
   task
 }
 
-// Whether the task is one of this Juggler's. The calls that take a task panic if it isn't.
+// Ends the task, and any visits that it has under way. What it ran stays in the figures for all
+// tasks, but the Juggler no longer has the task itself.
+pub fn Juggler.end_task(edit self, task: Task) {
+  require @has_task(task)
+
+  @ended.add(account_at(@accounts, task.index), @rounds)
+  @accounts[task.index] = none
+}
+
+// Whether the task is one of this Juggler's, and hasn't ended. The calls that take a task panic
+// otherwise.
 pub fn Juggler.has_task(self, task: Task) -> Bool {
-  task.index < @accounts.size and @accounts[task.index].stamp == task.stamp
+  task.index < @accounts.size and @accounts[task.index] is some(held) and held.stamp == task.stamp
 }
 
 pub fn Juggler.add_region(edit self) -> Region uses Random {
@@ -173,7 +195,7 @@ pub fn Juggler.enter(edit self, task: Task, region: Region) {
   claim @entered(task) == (old self).entered(task) + [region]
   claim @differs_only_in_marks(old self, task)
 
-  @accounts[task.index].enter(region)
+  account_at(edit @accounts, task.index).enter(region)
 }
 
 // Ends the task's innermost visit, which has to be to this region.
@@ -191,7 +213,7 @@ pub fn Juggler.leave(edit self, task: Task, region: Region) fails NotInnermost {
   claim @entered(task) == (old self).entered(task)
   claim @differs_only_in_marks(old self, task)
 
-  @accounts[task.index].leave(region)
+  account_at(edit @accounts, task.index).leave(region)
 }
 
 // Switches to the task, runs the work on the processor, and saves the task's counts.
@@ -206,7 +228,7 @@ pub fn Juggler.run(edit self, task: Task, piece: Work) {
 
   // It stays in its regions. The work is added once to each part that it's in, for any tasks that
   // include this one, and to nothing else.
-  claim identical(@accounts[task.index].marks, (old @accounts)[task.index].marks)
+  claim identical(@accounts[task.index]?.marks, (old @accounts)[task.index]?.marks)
   claim stays_in(@past(task), (old self).past(task).size, @nest(task))
   claim every tasks: Tasks {
     every part: Part {
@@ -222,7 +244,7 @@ pub fn Juggler.run(edit self, task: Task, piece: Work) {
   }
 
   // Where the switches fall makes no difference to the order of its turns.
-  claim identical(@accounts[task.index].initial, (old @accounts)[task.index].initial)
+  claim identical(@initial(task), (old self).initial(task))
 
   // Whatever the seed, the rounds share each lap equally, and none waits for more than two turns of
   // each of the others.
@@ -240,8 +262,8 @@ pub fn Juggler.run(edit self, task: Task, piece: Work) {
     other == task.index or identical(@accounts[other], (old @accounts)[other])
   }
 
-  @accounts[task.index].run(edit @meter, @rounds, @turn_cycles, piece)
-  proof history.turns_are_fair(@past(task), @turn_cycles, @accounts[task.index].initial)
+  account_at(edit @accounts, task.index).run(edit @meter, @rounds, @turn_cycles, piece)
+  proof history.turns_are_fair(@past(task), @turn_cycles, account_at(@accounts, task.index).initial)
 }
 
 // Reads the task's counts so far, over the cycles in which all of these events were on the
@@ -266,8 +288,14 @@ pub fn Juggler.read(self, task: Task, wanted: [Event]) -> Reading fails NotMeasu
 
   spec past = @past(task)
   proof history.all_miss_at_most(past, @rounds, wanted)
-  proof history.is_not_starved(past, @rounds, wanted, @turn_cycles, @accounts[task.index].initial)
-  reading.take_reading(@accounts[task.index].whole, @rounds, wanted)
+  proof history.is_not_starved(
+    past,
+    @rounds,
+    wanted,
+    @turn_cycles,
+    account_at(@accounts, task.index).initial,
+  )
+  reading.take_reading(account_at(@accounts, task.index).whole, @rounds, wanted)
 }
 
 // Reads every group for the task.
@@ -276,7 +304,7 @@ pub fn Juggler.report(self, task: Task) -> Report {
 
   claim report.is_true_report(result, @past(task), @rounds, @groups)
 
-  report.take_report(@accounts[task.index].whole, @rounds, @groups)
+  report.take_report(account_at(@accounts, task.index).whole, @rounds, @groups)
 }
 
 // Reads one part of the tasks' runs so far, as if its cycles were a single task's whole run.
@@ -314,9 +342,10 @@ pub fn Juggler.report_part(self, tasks: Tasks, part: Part) -> Report {
 pub fn Juggler.entry_count(self, tasks: Tasks, region: Region) -> Int {
   require @has_tasks(tasks), @has_region(region)
 
-  claim result == @chosen_tasks(tasks).sum(index => @entered_at(index).count_of(region))
+  claim result == @chosen_entries(tasks, region)
 
-  @indexes_of(tasks).sum(index => @accounts[index].marks.entry_count(region))
+  ended = if tasks is :all { @ended.entry_count(region) } else { 0 }
+  ended + @indexes_of(tasks).sum(index => account_at(@accounts, index).marks.entry_count(region))
 }
 
 // Whether the tasks are all this Juggler's.
@@ -336,6 +365,10 @@ pub fn Juggler.has_part(self, part: Part) -> Bool {
   }
 }
 
+fn account_at(accounts: [Account?], index: Int) -> edit Account {
+  accounts[index] else panic("a task that hasn't ended has an account")
+}
+
 fn Juggler.check_measured(self, wanted: [Event]) fails NotMeasured {
   if not @rounds.any(round => has_all(round.assignment, wanted)) {
     fail NotMeasured { events: wanted }
@@ -347,13 +380,13 @@ fn Juggler.pooled(self, tasks: Tasks, part: Part) -> Ledger {
 
   claim result.past == @chosen(tasks, part) and result.has_true_tallies(@rounds)
 
-  var pool = Ledger(@rounds)
+  var pool = if tasks is :all { @ended.ledger(part, @rounds) } else { Ledger(@rounds) }
   indexes = @indexes_of(tasks)
   for at, index in indexes {
-    invariant pool.past == in_part(@pasts(indexes[..at]), part)
+    invariant pool.past == in_part(@ended_past(tasks) + @pasts(indexes[..at]), part)
 
     spec before = pool
-    added = @accounts[index].ledger(part)
+    added = account_at(@accounts, index).ledger(part)
     pool.add(added)
     proof ledger.pooling_keeps_true(pool, before, added, @rounds)
   }
@@ -373,7 +406,8 @@ fn Juggler.indexes_of(self, tasks: Tasks) -> List<Int> {
       indexes.dedup()
       indexes
     }
-    :all => List.filled_by(@accounts.size, index => index)
+    :all =>
+      List.filled_by(@accounts.size, index => index).filter(index => @accounts[index] is not none)
   }
 }
 
@@ -403,11 +437,16 @@ pub spec fn Juggler.past(self, task: Task) -> [Cycle] { @past_at(task.index) }
 
 // The regions that the task is in, outermost first.
 pub spec fn Juggler.nest(self, task: Task) -> [Region] {
-  if task.index < @accounts.size { @accounts[task.index].marks.nest } else { [] }
+  if @held_at(task.index) is some(held) { held.marks.nest } else { [] }
 }
 
 // The region of each entry that the task has made.
 pub spec fn Juggler.entered(self, task: Task) -> [Region] { @entered_at(task.index) }
+
+// The task's rotation before it drew any turn.
+spec fn Juggler.initial(self, task: Task) -> Rotation? {
+  if @held_at(task.index) is some(held) { held.initial } else { none }
+}
 
 internal spec fn Juggler.all_rounds(self) -> [Round] { @rounds }
 
@@ -421,21 +460,38 @@ spec fn Juggler.differs_only_in_marks(self, before: Juggler, task: Task) -> Bool
     and @seed == before.seed
     and identical(@meter, before.meter)
     and @regions == before.regions
+    and identical(@ended, before.ended)
     and @accounts.size == before.accounts.size
-    and every index, each in @accounts {
-      each.has_same_run(before.accounts[index])
-        and (index == task.index or identical(each, before.accounts[index]))
+    and @held_at(task.index) is some(now)
+    and before.held_at(task.index) is some(earlier)
+    and now.has_same_run(earlier)
+    and every index, held in @accounts {
+      index == task.index or identical(held, before.accounts[index])
     }
 }
 
 // The cycles that the tasks have run in this part, one task after another.
 pub spec fn Juggler.chosen(self, tasks: Tasks, part: Part) -> [Cycle] {
-  in_part(@pasts(@chosen_tasks(tasks)), part)
+  in_part(@ended_past(tasks) + @pasts(@chosen_tasks(tasks)), part)
 }
 
-// Each chosen task's index, once.
+// How many times the tasks have entered the region.
+pub spec fn Juggler.chosen_entries(self, tasks: Tasks, region: Region) -> Int {
+  ended = if tasks is :all { @ended.entered.count_of(region) } else { 0 }
+  ended + @chosen_tasks(tasks).sum(index => @entered_at(index).count_of(region))
+}
+
+spec fn Juggler.ended_past(self, tasks: Tasks) -> [Cycle] {
+  if tasks is :all { @ended.past } else { [] }
+}
+
+// The index of each chosen task that's still going, once.
 spec fn Juggler.chosen_tasks(self, tasks: Tasks) -> [Int] {
-  range_list(0, @accounts.size).filter(index => tasks.includes(index))
+  range_list(0, @accounts.size).filter(index => @is_chosen(tasks, index))
+}
+
+spec fn Juggler.is_chosen(self, tasks: Tasks, index: Int) -> Bool {
+  @held_at(index) is not none and tasks.includes(index)
 }
 
 pub spec fn Tasks.includes(self, index: Int) -> Bool {
@@ -451,9 +507,13 @@ spec fn Juggler.pasts(self, indexes: [Int]) -> [Cycle] {
 }
 
 spec fn Juggler.past_at(self, index: Int) -> [Cycle] {
-  if 0 <= index < @accounts.size { @accounts[index].whole.past } else { [] }
+  if @held_at(index) is some(held) { held.whole.past } else { [] }
 }
 
 spec fn Juggler.entered_at(self, index: Int) -> [Region] {
-  if 0 <= index < @accounts.size { @accounts[index].marks.entered } else { [] }
+  if @held_at(index) is some(held) { held.marks.entered } else { [] }
+}
+
+spec fn Juggler.held_at(self, index: Int) -> Account? {
+  if 0 <= index < @accounts.size { @accounts[index] } else { none }
 }

@@ -16,6 +16,7 @@ import ./work { Work }
 pub type TurnCycles = Int where it >= 1
 
 pub type Account {
+  pub readonly index: Size,
   pub readonly stamp: Int,
   pub readonly whole: Ledger,
   round: Size,
@@ -26,17 +27,18 @@ pub type Account {
 }
   claim @marks.is_in_step()
 
-pub fn Account.new(rounds: [Round], stamp: Int, take rotation: Rotation) -> Account {
+pub fn Account.new(rounds: [Round], index: Size, stamp: Int, take rotation: Rotation) -> Account {
   proved require rotation.round_count() == rounds.size and rotation.starts_lap()
 
-  claim result.stamp == stamp and result.whole.past.is_empty() and result.has_true_parts(rounds)
+  claim result.index == index and result.stamp == stamp
+  claim result.whole.past.is_empty() and result.has_true_parts(rounds)
   claim every turn_cycles: TurnCycles { result.is_on_schedule(turn_cycles) }
   claim result.marks.nest.is_empty() and result.marks.entered.is_empty()
   claim identical(result.initial, old rotation)
 
   spec initial = rotation
   round = rotation.draw()
-  Account { stamp, whole: Ledger(rounds), round, rotation, initial: proof_only(initial) }
+  Account { index, stamp, whole: Ledger(rounds), round, rotation, initial: proof_only(initial) }
 }
 
 // Runs all of the work, and draws the next round each time that a turn is used up.

@@ -54,7 +54,11 @@ pub const default_turn_cycles: TurnCycles = 10_007
 // A Task is only good for the Juggler that it came from, and `index` says which of its tasks it is.
 // Another Juggler may be equal to that one in every way, so only a random stamp can tell their
 // tasks apart. Each task has its own, since a Juggler and its copy can both be given more tasks.
-pub type Task { pub readonly index: Size, stamp: Int }
+pub type Task {
+  pub readonly index: Size,  // How many tasks were added before it, so it's never used again.
+  stamp: Int,
+  slot: Size,  // Where its account is. Once it ends, a later task's may be there.
+}
 
 Task is Ordered
 
@@ -67,12 +71,14 @@ pub type Juggler {
   turn_cycles: TurnCycles,
   seed: Int,
   meter: Meter = Meter(),
-  accounts: List<Account?> = [],  // A task's account is removed when it ends.
+  tasks_added: Size = 0,
+  slots: List<Account?> = [],  // The accounts of the tasks that are still going.
+  free_slots: List<Size> = [],
   ended: Archive = Archive(),
   regions: List<Region> = [],
 }
   claim @rounds.size > 0
-  claim every held in @accounts {
+  claim every held in @slots {
     if held is some(each) { each.whole.is_for(@rounds) }
   }
 
@@ -80,16 +86,16 @@ pub type Juggler {
   claim every round in @rounds { matching.is_legal(round.assignment) }
 
   // Every task takes the turns that were drawn for it, and its tallies hold what really happened.
-  claim every held in @accounts {
+  claim every held in @slots {
     if held is some(each) { each.is_on_schedule(@turn_cycles) }
   }
-  claim every held in @accounts {
+  claim every held in @slots {
     if held is some(each) { each.has_true_parts(@rounds) }
   }
 
   // No task is ever in a region but those that were handed out, which are all different.
   claim regions.are_in_order(@regions)
-  claim every held in @accounts {
+  claim every held in @slots {
     if held is some(each) { each.keeps_to(@regions) }
   }
 
@@ -150,14 +156,24 @@ pub fn Juggler.add_task(edit self) -> Task uses Random {
   claim @has_task(result) and not (old self).has_task(result)
   claim result.index == (old self).task_count() and @task_count() == result.index + 1
   claim @past(result).is_empty() and @nest(result).is_empty() and @entered(result).is_empty()
-  claim identical(self, Juggler { ..old self, accounts: old @accounts + [@accounts[result.index]] })
+  claim (old self).held_at(result.slot) is none and @keeps_other_slots(old self, result)
+  claim identical(self, Juggler {
+    ..old self,
+    tasks_added: @tasks_added,
+    slots: @slots,
+    free_slots: @free_slots,
+  })
 
   // Nothing but these three numbers decides the order of the task's turns.
   claim identical(@initial(result), Rotation(@rounds.size, @seed, result.index))
 
-  task = Task { index: @accounts.size, stamp: random_id(Int.max_value()) }
-  @accounts.push(Account(@rounds, task.stamp, Rotation(@rounds.size, @seed, task.index)))
-  task
+  index = @tasks_added
+  stamp = random_id(Int.max_value())
+  account = Account(@rounds, index, stamp, Rotation(@rounds.size, @seed, index))
+  slot = @free_slots.pop() else @slots.size
+  if slot == @slots.size { @slots.push(account) } else { @slots[slot] = account }
+  @tasks_added += 1
+  Task { index, stamp, slot }
 }
 
 // Ends the task, and any visits that it has under way. What it ran stays in the figures for all
@@ -165,14 +181,19 @@ pub fn Juggler.add_task(edit self) -> Task uses Random {
 pub fn Juggler.end_task(edit self, task: Task) {
   require @has_task(task)
 
-  @ended.add(account_at(@accounts, task.index), @rounds)
-  @accounts[task.index] = none
+  @ended.add(account_at(@slots, task.slot), @rounds)
+  @slots[task.slot] = none
+  @free_slots.push(task.slot)
 }
 
 // Whether the task is one of this Juggler's, and hasn't ended. The calls that take a task panic
 // otherwise.
 pub fn Juggler.has_task(self, task: Task) -> Bool {
-  task.index < @accounts.size and @accounts[task.index] is some(held) and held.stamp == task.stamp
+  // The index refuses an ended task even if the next one in its slot draws the same stamp.
+  task.slot < @slots.size
+    and @slots[task.slot] is some(held)
+    and held.index == task.index
+    and held.stamp == task.stamp
 }
 
 pub fn Juggler.add_region(edit self) -> Region uses Random {
@@ -195,7 +216,7 @@ pub fn Juggler.enter(edit self, task: Task, region: Region) {
   claim @entered(task) == (old self).entered(task) + [region]
   claim @differs_only_in_marks(old self, task)
 
-  account_at(edit @accounts, task.index).enter(region)
+  account_at(edit @slots, task.slot).enter(region)
 }
 
 // Ends the task's innermost visit, which has to be to this region.
@@ -213,7 +234,7 @@ pub fn Juggler.leave(edit self, task: Task, region: Region) fails NotInnermost {
   claim @entered(task) == (old self).entered(task)
   claim @differs_only_in_marks(old self, task)
 
-  account_at(edit @accounts, task.index).leave(region)
+  account_at(edit @slots, task.slot).leave(region)
 }
 
 // Switches to the task, runs the work on the processor, and saves the task's counts.
@@ -228,7 +249,7 @@ pub fn Juggler.run(edit self, task: Task, piece: Work) {
 
   // It stays in its regions. The work is added once to each part that it's in, for any tasks that
   // include this one, and to nothing else.
-  claim identical(@accounts[task.index]?.marks, (old @accounts)[task.index]?.marks)
+  claim identical(@slots[task.slot]?.marks, (old @slots)[task.slot]?.marks)
   claim stays_in(@past(task), (old self).past(task).size, @nest(task))
   claim every tasks: Tasks {
     every part: Part {
@@ -240,7 +261,7 @@ pub fn Juggler.run(edit self, task: Task, piece: Work) {
       )
     }
   } by {
-    work_joins_chosen(old self, self, task, piece, tasks, part, @accounts.size)
+    work_joins_chosen(old self, self, task, piece, tasks, part, @slots.size)
   }
 
   // Where the switches fall makes no difference to the order of its turns.
@@ -256,14 +277,12 @@ pub fn Juggler.run(edit self, task: Task, piece: Work) {
 
   // Every task is still good, and no other is charged for any of it.
   claim every each: Task { @has_task(each) == (old self).has_task(each) }
-  claim identical(self, Juggler { ..old self, meter: @meter, accounts: @accounts })
+  claim identical(self, Juggler { ..old self, meter: @meter, slots: @slots })
   claim @task_count() == (old self).task_count()
-  claim every other in 0..@accounts.size {
-    other == task.index or identical(@accounts[other], (old @accounts)[other])
-  }
+  claim @slots.size == (old @slots).size and @keeps_other_slots(old self, task)
 
-  account_at(edit @accounts, task.index).run(edit @meter, @rounds, @turn_cycles, piece)
-  proof history.turns_are_fair(@past(task), @turn_cycles, account_at(@accounts, task.index).initial)
+  account_at(edit @slots, task.slot).run(edit @meter, @rounds, @turn_cycles, piece)
+  proof history.turns_are_fair(@past(task), @turn_cycles, account_at(@slots, task.slot).initial)
 }
 
 // Reads the task's counts so far, over the cycles in which all of these events were on the
@@ -293,9 +312,9 @@ pub fn Juggler.read(self, task: Task, wanted: [Event]) -> Reading fails NotMeasu
     @rounds,
     wanted,
     @turn_cycles,
-    account_at(@accounts, task.index).initial,
+    account_at(@slots, task.slot).initial,
   )
-  reading.take_reading(account_at(@accounts, task.index).whole, @rounds, wanted)
+  reading.take_reading(account_at(@slots, task.slot).whole, @rounds, wanted)
 }
 
 // Reads every group for the task.
@@ -304,7 +323,7 @@ pub fn Juggler.report(self, task: Task) -> Report {
 
   claim report.is_true_report(result, @past(task), @rounds, @groups)
 
-  report.take_report(account_at(@accounts, task.index).whole, @rounds, @groups)
+  report.take_report(account_at(@slots, task.slot).whole, @rounds, @groups)
 }
 
 // Reads one part of the tasks' runs so far, as if its cycles were a single task's whole run.
@@ -345,7 +364,7 @@ pub fn Juggler.entry_count(self, tasks: Tasks, region: Region) -> Int {
   claim result == @chosen_entries(tasks, region)
 
   ended = if tasks is :all { @ended.entry_count(region) } else { 0 }
-  ended + @indexes_of(tasks).sum(index => account_at(@accounts, index).marks.entry_count(region))
+  ended + @slots_of(tasks).sum(slot => account_at(@slots, slot).marks.entry_count(region))
 }
 
 // Whether the tasks are all this Juggler's.
@@ -365,8 +384,8 @@ pub fn Juggler.has_part(self, part: Part) -> Bool {
   }
 }
 
-fn account_at(accounts: [Account?], index: Int) -> edit Account {
-  accounts[index] else panic("a task that hasn't ended has an account")
+fn account_at(slots: [Account?], slot: Int) -> edit Account {
+  slots[slot] else panic("a task that hasn't ended has an account")
 }
 
 fn Juggler.check_measured(self, wanted: [Event]) fails NotMeasured {
@@ -381,12 +400,12 @@ fn Juggler.pooled(self, tasks: Tasks, part: Part) -> Ledger {
   claim result.past == @chosen(tasks, part) and result.has_true_tallies(@rounds)
 
   var pool = if tasks is :all { @ended.ledger(part, @rounds) } else { Ledger(@rounds) }
-  indexes = @indexes_of(tasks)
-  for at, index in indexes {
-    invariant pool.past == in_part(@ended_past(tasks) + @pasts(indexes[..at]), part)
+  slots = @slots_of(tasks)
+  for at, slot in slots {
+    invariant pool.past == in_part(@ended_past(tasks) + @pasts(slots[..at]), part)
 
     spec before = pool
-    added = account_at(@accounts, index).ledger(part)
+    added = account_at(@slots, slot).ledger(part)
     pool.add(added)
     proof ledger.pooling_keeps_true(pool, before, added, @rounds)
   }
@@ -394,20 +413,19 @@ fn Juggler.pooled(self, tasks: Tasks, part: Part) -> Ledger {
   pool
 }
 
-fn Juggler.indexes_of(self, tasks: Tasks) -> List<Int> {
+fn Juggler.slots_of(self, tasks: Tasks) -> List<Int> {
   proved require @has_tasks(tasks)
 
-  claim result == @chosen_tasks(tasks) by { lists_chosen_tasks(result, tasks, @accounts.size) }
+  claim result == @chosen_slots(tasks) by { lists_chosen_slots(result, tasks, @slots.size) }
 
   match tasks {
-    :one(task) => [task.index]
+    :one(task) => [task.slot]
     :listed(list) => {
-      var indexes = list.map(task => Int(task.index)).sorted()
-      indexes.dedup()
-      indexes
+      var slots = list.map(task => Int(task.slot)).sorted()
+      slots.dedup()
+      slots
     }
-    :all =>
-      List.filled_by(@accounts.size, index => index).filter(index => @accounts[index] is not none)
+    :all => List.filled_by(@slots.size, slot => slot).filter(slot => @slots[slot] is not none)
   }
 }
 
@@ -415,7 +433,8 @@ fn Juggler.indexes_of(self, tasks: Tasks) -> List<Int> {
 
 pub type Cycle = history.Cycle
 
-pub spec fn Juggler.task_count(self) -> Int { @accounts.size }
+// How many tasks have been added, including the ended ones.
+pub spec fn Juggler.task_count(self) -> Int { @tasks_added }
 
 pub spec fn Juggler.turn_length(self) -> Int { @turn_cycles }
 
@@ -433,19 +452,19 @@ pub spec fn Juggler.always_counts(self, event: Event) -> Bool {
 }
 
 // Every cycle that the task has run.
-pub spec fn Juggler.past(self, task: Task) -> [Cycle] { @past_at(task.index) }
+pub spec fn Juggler.past(self, task: Task) -> [Cycle] { @past_at(task.slot) }
 
 // The regions that the task is in, outermost first.
 pub spec fn Juggler.nest(self, task: Task) -> [Region] {
-  if @held_at(task.index) is some(held) { held.marks.nest } else { [] }
+  if @held_at(task.slot) is some(held) { held.marks.nest } else { [] }
 }
 
 // The region of each entry that the task has made.
-pub spec fn Juggler.entered(self, task: Task) -> [Region] { @entered_at(task.index) }
+pub spec fn Juggler.entered(self, task: Task) -> [Region] { @entered_at(task.slot) }
 
 // The task's rotation before it drew any turn.
 spec fn Juggler.initial(self, task: Task) -> Rotation? {
-  if @held_at(task.index) is some(held) { held.initial } else { none }
+  if @held_at(task.slot) is some(held) { held.initial } else { none }
 }
 
 internal spec fn Juggler.all_rounds(self) -> [Round] { @rounds }
@@ -461,37 +480,41 @@ spec fn Juggler.differs_only_in_marks(self, before: Juggler, task: Task) -> Bool
     and identical(@meter, before.meter)
     and @regions == before.regions
     and identical(@ended, before.ended)
-    and @accounts.size == before.accounts.size
-    and @held_at(task.index) is some(now)
-    and before.held_at(task.index) is some(earlier)
+    and @slots.size == before.slots.size
+    and @held_at(task.slot) is some(now)
+    and before.held_at(task.slot) is some(earlier)
     and now.has_same_run(earlier)
-    and every index, held in @accounts {
-      index == task.index or identical(held, before.accounts[index])
-    }
+    and @keeps_other_slots(before, task)
+}
+
+spec fn Juggler.keeps_other_slots(self, before: Juggler, task: Task) -> Bool {
+  every slot: Int {
+    slot == task.slot or identical(@held_at(slot), before.held_at(slot))
+  }
 }
 
 // The cycles that the tasks have run in this part, one task after another.
 pub spec fn Juggler.chosen(self, tasks: Tasks, part: Part) -> [Cycle] {
-  in_part(@ended_past(tasks) + @pasts(@chosen_tasks(tasks)), part)
+  in_part(@ended_past(tasks) + @pasts(@chosen_slots(tasks)), part)
 }
 
 // How many times the tasks have entered the region.
 pub spec fn Juggler.chosen_entries(self, tasks: Tasks, region: Region) -> Int {
   ended = if tasks is :all { @ended.entered.count_of(region) } else { 0 }
-  ended + @chosen_tasks(tasks).sum(index => @entered_at(index).count_of(region))
+  ended + @chosen_slots(tasks).sum(slot => @entered_at(slot).count_of(region))
 }
 
 spec fn Juggler.ended_past(self, tasks: Tasks) -> [Cycle] {
   if tasks is :all { @ended.past } else { [] }
 }
 
-// The index of each chosen task that's still going, once.
-spec fn Juggler.chosen_tasks(self, tasks: Tasks) -> [Int] {
-  range_list(0, @accounts.size).filter(index => @is_chosen(tasks, index))
+// The slot of each chosen task that's still going, once.
+spec fn Juggler.chosen_slots(self, tasks: Tasks) -> [Int] {
+  range_list(0, @slots.size).filter(slot => @is_chosen(tasks, slot))
 }
 
-spec fn Juggler.is_chosen(self, tasks: Tasks, index: Int) -> Bool {
-  @held_at(index) is not none and tasks.includes(index)
+spec fn Juggler.is_chosen(self, tasks: Tasks, slot: Int) -> Bool {
+  @held_at(slot) is some(held) and tasks.includes(held.index)
 }
 
 pub spec fn Tasks.includes(self, index: Int) -> Bool {
@@ -502,18 +525,16 @@ pub spec fn Tasks.includes(self, index: Int) -> Bool {
   }
 }
 
-spec fn Juggler.pasts(self, indexes: [Int]) -> [Cycle] {
-  indexes.flat_map(index => @past_at(index))
+spec fn Juggler.pasts(self, slots: [Int]) -> [Cycle] { slots.flat_map(slot => @past_at(slot)) }
+
+spec fn Juggler.past_at(self, slot: Int) -> [Cycle] {
+  if @held_at(slot) is some(held) { held.whole.past } else { [] }
 }
 
-spec fn Juggler.past_at(self, index: Int) -> [Cycle] {
-  if @held_at(index) is some(held) { held.whole.past } else { [] }
+spec fn Juggler.entered_at(self, slot: Int) -> [Region] {
+  if @held_at(slot) is some(held) { held.marks.entered } else { [] }
 }
 
-spec fn Juggler.entered_at(self, index: Int) -> [Region] {
-  if @held_at(index) is some(held) { held.marks.entered } else { [] }
-}
-
-spec fn Juggler.held_at(self, index: Int) -> Account? {
-  if 0 <= index < @accounts.size { @accounts[index] } else { none }
+spec fn Juggler.held_at(self, slot: Int) -> Account? {
+  if 0 <= slot < @slots.size { @slots[slot] } else { none }
 }

@@ -188,3 +188,11 @@ test "any groups get what a cycle-by-cycle version sees" (seed: u64) {
 
   _ = compare(edit rng, wanted, [1, 2, 19, 500][rng.below(4)], 12, 2000)
 }
+
+test "an ended task is refused even if the next one in its slot has the same stamp" {
+  var counters = Juggler([])
+  ended = counters.add_task()
+  counters.end_task(ended)
+  next = counters.add_task()
+  expect next.slot == ended.slot and not counters.has_task(Task { ..ended, stamp: next.stamp })
+}

@@ -1,7 +1,7 @@
 part of juggler
 
 // A rising list of the indexes that the tasks include has each of them once.
-proof fn lists_chosen_tasks(indexes: [Int], tasks: Tasks, count: Int) {
+proof fn lists_chosen_slots(indexes: [Int], tasks: Tasks, count: Int) {
   require count >= 0, indexes.strictly_sorted((a, b) => a < b)
   require every index in indexes { 0 <= index < count and tasks.includes(index) }
   require every index in 0..count {
@@ -16,9 +16,9 @@ proof fn lists_chosen_tasks(indexes: [Int], tasks: Tasks, count: Int) {
     if tasks.includes(count - 1) {
       // The list rises, so that index can only be its last.
       prove indexes.last() == count - 1
-      lists_chosen_tasks(indexes[..indexes.size - 1], tasks, count - 1)
+      lists_chosen_slots(indexes[..indexes.size - 1], tasks, count - 1)
     } else {
-      lists_chosen_tasks(indexes, tasks, count - 1)
+      lists_chosen_slots(indexes, tasks, count - 1)
     }
   }
 }
@@ -69,5 +69,5 @@ internal proof fn parts_are_of_whole(counters: Juggler, tasks: Tasks) {
   claim every part: Part { counters.chosen(tasks, part) == in_part(run, part) }
   claim every cycle in run { regions.are_among(cycle.nest, counters.regions) }
 
-  prove run == counters.pasts(counters.chosen_tasks(tasks))
+  prove run == counters.pasts(counters.chosen_slots(tasks))
 }

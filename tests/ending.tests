@@ -160,3 +160,11 @@ test "a task that's ended in one copy goes on in the other" (seed: Int) {
   expect instructions_in(second_twin, :all, :whole) == :exact(300)
   expect not second_twin.has_task(task)
 }
+
+test "a task that takes an ended one's room still sorts in the order that it was added" {
+  var counters = two_rounds(0)
+  (first, second) = (counters.add_task(), counters.add_task())
+  counters.end_task(first)
+  added = [first, second, counters.add_task()]
+  expect added.map(task => task.index) == [0, 1, 2] and added.is_sorted()
+}

@@ -55,6 +55,10 @@ fn run_plainly(edit task: PlainTask, wanted: [Group], turn_cycles: Int, piece: W
   task.log.push(logged)
 }
 
+fn random_work(edit rng: Rng, cycles: Size) -> Work {
+  Work(cycles, Event.all.map(event => (event, Size(rng.below(event.max_per_cycle * cycles + 1)))))
+}
+
 // Enters or leaves a region in both versions, or tries to leave the wrong one.
 fn mark(edit rng: Rng, edit counters: Juggler, task: Task, edit plain: PlainTask) {
   if counters.regions.is_empty() or (counters.regions.size < 3 and rng.chance(0.3)) {
@@ -120,10 +124,7 @@ fn compare(
   for _ in 0..pieces {
     who = rng.below(2)
     cycles = rng.below(if rng.chance(0.5) { 20 } else { most_cycles })
-    piece = Work(
-      cycles,
-      Event.all.map(event => (event, Size(rng.below(event.max_per_cycle * cycles + 1)))),
-    )
+    piece = random_work(edit rng, cycles)
     counters.run(tasks[who], piece)
     run_plainly(edit plain[who], wanted, turn_cycles, piece)
     for _ in 0..marking.below(6) {
@@ -187,6 +188,42 @@ test "any groups get what a cycle-by-cycle version sees" (seed: u64) {
   }
 
   _ = compare(edit rng, wanted, [1, 2, 19, 500][rng.below(4)], 12, 2000)
+}
+
+// The plain version keeps every task for good, and only notes which are still going.
+test "tasks that end in any order get what a cycle-by-cycle version sees" (seed: Int) {
+  wanted = [
+    Group { events: [:instructions], is_pinned: true },
+    Group { events: [:l3_reads, :l3_misses] },
+    Group { events: [:useful_prefetches] },
+    Group { events: [:branches, :branch_misses] },
+  ]
+
+  turn_cycles = 7
+  var counters = Juggler(wanted, turn_cycles, seed), rng = random.new(seed)
+  var added = List<Task>(), going = List<Task>(), plain = List<PlainTask>()
+  lap = counters.rounds.map(round => round.assignment.filter_map(event => event))
+  for _ in 0..30 {
+    if going.is_empty() or rng.chance(0.3) {
+      added.push(counters.add_task())
+      going.push(added[plain.size])
+      plain.push(PlainTask { groups: unseen(wanted), lap, rng: random.stream(seed, plain.size) })
+    }
+
+    task = going[rng.below(going.size)]
+    for _ in 0..rng.below(6) { mark(edit rng, edit counters, task, edit plain[task.index]) }
+    piece = random_work(edit rng, rng.below(20))
+    counters.run(task, piece)
+    run_plainly(edit plain[task.index], wanted, turn_cycles, piece)
+    while not going.is_empty() and rng.chance(0.25) {
+      counters.end_task(going.remove(rng.below(going.size)))
+    }
+
+    expect added.filter(each => counters.has_task(each)) == going
+    compare_parts(counters, :all, plain)
+    list = rng.sample(going, rng.below(going.size + 1))
+    compare_parts(counters, :listed(list), list.map(each => plain[each.index]))
+  }
 }
 
 test "an ended task is refused even if the next one in its slot has the same stamp" {

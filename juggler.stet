@@ -92,12 +92,26 @@ pub type Juggler {
   claim every held in @slots {
     if held is some(each) { each.has_true_parts(@rounds) }
   }
+  claim @ended.is_true(@rounds)
 
   // No task is ever in a region but those that were handed out, which are all different.
   claim regions.are_in_order(@regions)
   claim every held in @slots {
     if held is some(each) { each.keeps_to(@regions) }
   }
+  claim every cycle in @ended.past { regions.are_among(cycle.nest, @regions) }
+
+  // No two accounts have the same index, and none has one that's yet to be given out.
+  claim every held in @slots {
+    if held is some(each) { each.index < @tasks_added }
+  }
+  claim every slot, held in @slots {
+    every other in 0..slot { held is none or held?.index != @slots[other]?.index }
+  }
+
+  // Each empty slot is listed as free, once, and no other is.
+  claim @free_slots.all_distinct(slot => slot) and every slot in @free_slots { slot < @slots.size }
+  claim every slot, held in @slots { (held is none) == @free_slots.has(slot) }
 
 // Plans how the groups will share the counters, and refuses one that could never be counted. The
 // seed decides the order of the turns, so the same one gives the same figures in every run.
@@ -154,6 +168,10 @@ pub fn Juggler.round_count(self) -> Size { @rounds.size }
 
 pub fn Juggler.add_task(edit self) -> Task uses Random {
   claim @has_task(result) and not (old self).has_task(result)
+  claim every other: Task {
+    other == result or @has_task(other) == (old self).has_task(other)
+  }
+
   claim result.index == (old self).task_count() and @task_count() == result.index + 1
   claim @past(result).is_empty() and @nest(result).is_empty() and @entered(result).is_empty()
   claim (old self).held_at(result.slot) is none and @keeps_other_slots(old self, result)
@@ -416,7 +434,7 @@ fn Juggler.pooled(self, tasks: Tasks, part: Part) -> Ledger {
 fn Juggler.slots_of(self, tasks: Tasks) -> List<Int> {
   proved require @has_tasks(tasks)
 
-  claim result == @chosen_slots(tasks) by { lists_chosen_slots(result, tasks, @slots.size) }
+  claim result == @chosen_slots(tasks) by { lists_chosen_slots(self, result, tasks, @slots.size) }
 
   match tasks {
     :one(task) => [task.slot]
@@ -479,12 +497,17 @@ spec fn Juggler.differs_only_in_marks(self, before: Juggler, task: Task) -> Bool
     and @seed == before.seed
     and identical(@meter, before.meter)
     and @regions == before.regions
+    and @tasks_added == before.tasks_added
+    and @free_slots == before.free_slots
     and identical(@ended, before.ended)
     and @slots.size == before.slots.size
     and @held_at(task.slot) is some(now)
     and before.held_at(task.slot) is some(earlier)
     and now.has_same_run(earlier)
     and @keeps_other_slots(before, task)
+    and every each: Task {
+      @has_task(each) == before.has_task(each) and @past(each) == before.past(each)
+    }
 }
 
 spec fn Juggler.keeps_other_slots(self, before: Juggler, task: Task) -> Bool {
@@ -509,8 +532,10 @@ spec fn Juggler.ended_past(self, tasks: Tasks) -> [Cycle] {
 }
 
 // The slot of each chosen task that's still going, once.
-spec fn Juggler.chosen_slots(self, tasks: Tasks) -> [Int] {
-  range_list(0, @slots.size).filter(slot => @is_chosen(tasks, slot))
+spec fn Juggler.chosen_slots(self, tasks: Tasks) -> [Int] { @chosen_below(tasks, @slots.size) }
+
+spec fn Juggler.chosen_below(self, tasks: Tasks, end: Int) -> [Int] {
+  range_list(0, end).filter(slot => @is_chosen(tasks, slot))
 }
 
 spec fn Juggler.is_chosen(self, tasks: Tasks, slot: Int) -> Bool {

@@ -2,7 +2,7 @@
 
 part proofs/marks
 
-import ./history { Cycle, stays_in }
+import ./history { Cycle, in_part, stays_in }
 import ./ledger { Ledger }
 import ./meter { Round }
 import ./regions { NotInnermost, Part, Region }
@@ -92,7 +92,14 @@ pub fn Marks.entry_count(self, region: Region) -> Int {
 }
 
 // Each region that the task has ever entered, once.
-pub fn Marks.visited(self) -> List<Region> { @visits.keys() }
+pub fn Marks.visited(self) -> List<Region> {
+  proved require @is_in_step()
+
+  claim result.all_distinct(region => region)
+  claim every region: Region { result.has(region) or @never_entered(region) }
+
+  @visits.keys()
+}
 
 pub fn Marks.stopwatch(self, part: Part) -> Stopwatch {
   match part {
@@ -114,6 +121,10 @@ spec fn Marks.is_in_step_for(self, region: Region) -> Bool {
     and visits.under_way == @nest.count_of(region)
     and visits.in_all.is_running == @nest.has(region)
     and visits.own.is_running == (@nest.last() == region)
+}
+
+pub spec fn Marks.never_entered(self, region: Region) -> Bool {
+  not @visits.has(region) and @entered.count_of(region) == 0
 }
 
 pub spec fn Marks.times_every_part(self, past: [Cycle], rounds: [Round]) -> Bool {

@@ -202,10 +202,20 @@ fn play(session: Session) -> (Juggler, Task) fails NeverFits {
 }
 
 fn add_tasks(edit counters: Juggler, edit tasks: List<Task>, last: Size) {
-  while tasks.size <= last { tasks.push(counters.add_task()) }
+  proved require are_all_tasks(tasks, counters)
+
+  claim are_all_tasks(tasks, counters) and keeps_tasks(old counters, counters)
+
+  while tasks.size <= last {
+    invariant are_all_tasks(tasks, counters) and keeps_tasks(old counters, counters)
+
+    tasks.push(counters.add_task())
+  }
 }
 
 fn make_mark(edit counters: Juggler, edit regions: List<Region>, task: Task, mark: Mark) {
+  claim keeps_tasks(old counters, counters)
+
   while regions.size <= mark.region { regions.push(counters.add_region()) }
   if mark.is_entry {
     counters.enter(task, regions[mark.region])
@@ -226,6 +236,12 @@ spec fn is_planned_for(counters: Juggler, session: Session) -> Bool {
 spec fn are_all_tasks(tasks: [Task], counters: Juggler) -> Bool {
   tasks.size == counters.task_count()
     and every at, task in tasks { task.index == at and counters.has_task(task) }
+}
+
+spec fn keeps_tasks(before: Juggler, after: Juggler) -> Bool {
+  every task: Task {
+    after.past(task) == before.past(task) and if before.has_task(task) { after.has_task(task) }
+  }
 }
 
 spec fn has_run(counters: Juggler, task: Task, slices: [Slice], ours: Size) -> Bool {

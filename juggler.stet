@@ -113,6 +113,13 @@ pub type Juggler {
   claim @free_slots.all_distinct(slot => slot) and every slot in @free_slots { slot < @slots.size }
   claim every slot, held in @slots { (held is none) == @free_slots.has(slot) }
 
+  // An ended task stays refused, whatever is done afterward.
+  claim every pub method {
+    every each: Task {
+      if (old self).is_gone(each) { @is_gone(each) }
+    }
+  }
+
 // Plans how the groups will share the counters, and refuses one that could never be counted. The
 // seed decides the order of the turns, so the same one gives the same figures in every run.
 pub fn Juggler.new(
@@ -182,6 +189,9 @@ pub fn Juggler.add_task(edit self) -> Task uses Random {
     free_slots: @free_slots,
   })
 
+  // There are never more slots than the most tasks that were going at once.
+  claim @slots.size == (old @slots).size + Int(every held in old @slots { held is not none })
+
   // Nothing but these three numbers decides the order of the task's turns.
   claim identical(@initial(result), Rotation(@rounds.size, @seed, result.index))
 
@@ -198,6 +208,33 @@ pub fn Juggler.add_task(edit self) -> Task uses Random {
 // tasks, but the Juggler no longer has the task itself.
 pub fn Juggler.end_task(edit self, task: Task) {
   require @has_task(task)
+
+  claim @is_gone(task)
+  claim every other: Task {
+    other == task or @has_task(other) == (old self).has_task(other)
+  }
+
+  // No cycle passes, and no other task changes.
+  claim @slots.size == (old @slots).size and @keeps_other_slots(old self, task)
+  claim identical(self, Juggler {
+    ..old self,
+    slots: @slots,
+    free_slots: @free_slots,
+    ended: @ended,
+  })
+
+  // All tasks have the same cycles and entries as before.
+  claim every part: Part {
+    is_permutation(@chosen(:all, part), (old self).chosen(:all, part))
+  } by {
+    ending_keeps_cycles(old self, self, task, part)
+  }
+
+  claim every region: Region {
+    @chosen_entries(:all, region) == (old self).chosen_entries(:all, region)
+  } by {
+    empties_one_slot(old self, self, task, @slots.size)
+  }
 
   @ended.add(account_at(@slots, task.slot), @rounds)
   @slots[task.slot] = none
@@ -454,6 +491,11 @@ pub type Cycle = history.Cycle
 // How many tasks have been added, including the ended ones.
 pub spec fn Juggler.task_count(self) -> Int { @tasks_added }
 
+// The Juggler doesn't have the task, and won't give its index to any later one.
+pub spec fn Juggler.is_gone(self, task: Task) -> Bool {
+  not @has_task(task) and task.index < @tasks_added
+}
+
 pub spec fn Juggler.turn_length(self) -> Int { @turn_cycles }
 
 // How many times a task gets through all the rounds in this many cycles.
@@ -469,7 +511,8 @@ pub spec fn Juggler.always_counts(self, event: Event) -> Bool {
   every round in @rounds { matching.counts(round.assignment, event) }
 }
 
-// Every cycle that the task has run.
+// Every cycle that the task has run. This and the next three are only for a task that's still
+// going.
 pub spec fn Juggler.past(self, task: Task) -> [Cycle] { @past_at(task.slot) }
 
 // The regions that the task is in, outermost first.
@@ -484,6 +527,8 @@ pub spec fn Juggler.entered(self, task: Task) -> [Region] { @entered_at(task.slo
 spec fn Juggler.initial(self, task: Task) -> Rotation? {
   if @held_at(task.slot) is some(held) { held.initial } else { none }
 }
+
+internal spec fn Juggler.all_groups(self) -> [Group] { @groups }
 
 internal spec fn Juggler.all_rounds(self) -> [Round] { @rounds }
 

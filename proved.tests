@@ -55,3 +55,17 @@ test "a run can be broken down by region" {
   expect parts.whole.counts[0].observed == 111 and parts.outside.counts[0].observed == 1
   expect parts.own.map(own => own.counts[0].observed) == [10, 100]
 }
+
+test "tasks can be ended between two looks at all of them" {
+  var counters = Juggler([cache, prefetch, always], 100)
+  region = counters.add_region()
+  tasks = List.filled_by(3, _ => counters.add_task())
+  for task in tasks {
+    counters.enter(task, region)
+    counters.run(task, Work(150, [(:l3_misses, 30)]))
+  }
+
+  expect ending_keeps_reading(edit counters, tasks[1], :own(region), cache.events)
+  expect ending_keeps_report(edit counters, tasks[0], :in_all(region))
+  expect ending_keeps_entries(edit counters, tasks[2], region)
+}

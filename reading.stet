@@ -1,5 +1,7 @@
 // What is known about some events, in one task's run or in the cycles that were chosen.
 
+part proofs/reading
+
 import ./events { Event }
 import ./figures { Coverage, Ratio, Total, divided, is_quotient, is_scaled_from, scaled }
 import ./history { Cycle, happened, watched }

@@ -1,6 +1,8 @@
 // Every group's reading, which print as a table. Cycles that were chosen by task and region are
 // treated here as one whole run.
 
+part proofs/report
+
 import unicode
 import ./events { Event }
 import ./figures { Total }
@@ -8,7 +10,7 @@ import ./groups { Group }
 import ./history { Cycle, watched }
 import ./ledger { Ledger }
 import ./meter { Round }
-import ./reading { Reading, is_true_reading, take_reading }
+import ./reading { Reading, is_true_reading, reading_ignores_order, take_reading }
 
 pub data Report {
   // One for each group, in the order that the groups were given.

@@ -68,6 +68,65 @@ proof fn work_joins_chosen(
   }
 }
 
+// The tasks in the first few slots lose just the cycles and entries of the one that ended.
+proof fn empties_one_slot(before: Juggler, after: Juggler, task: Task, few: Int) {
+  require few >= 0, before.has_task(task)
+  require after.held_at(task.slot) is none, after.keeps_other_slots(before, task)
+  decreases few
+
+  spec were = before.chosen_below(:all, few)
+  spec are = after.chosen_below(:all, few)
+
+  claim every cycle: Cycle {
+    before.pasts(were).count_of(cycle)
+      == after.pasts(are).count_of(cycle)
+        + if task.slot < few { before.past(task).count_of(cycle) } else { 0 }
+  }
+
+  claim every region: Region {
+    were.sum(slot => before.entered_at(slot).count_of(region))
+      == are.sum(slot => after.entered_at(slot).count_of(region))
+        + if task.slot < few { before.entered(task).count_of(region) } else { 0 }
+  }
+
+  if few > 0 {
+    empties_one_slot(before, after, task, few - 1)
+    takes_one_more_slot(before, few - 1)
+    takes_one_more_slot(after, few - 1)
+  }
+}
+
+// An empty slot adds nothing, so it makes no difference that it isn't chosen.
+proof fn takes_one_more_slot(counters: Juggler, at: Int) {
+  require at >= 0
+
+  spec fewer = counters.chosen_below(:all, at)
+  spec more = counters.chosen_below(:all, at + 1)
+
+  claim counters.pasts(more) == counters.pasts(fewer) + counters.past_at(at)
+  claim every region: Region {
+    more.sum(slot => counters.entered_at(slot).count_of(region))
+      == fewer.sum(slot => counters.entered_at(slot).count_of(region))
+        + counters.entered_at(at).count_of(region)
+  }
+
+  if counters.is_chosen(:all, at) { prove more == fewer + [at] } else { prove more == fewer }
+}
+
+proof fn ending_keeps_cycles(before: Juggler, after: Juggler, task: Task, part: Part) {
+  require before.has_task(task), after.slots.size == before.slots.size
+  require after.held_at(task.slot) is none, after.keeps_other_slots(before, task)
+  require after.ended.past == before.ended.past + before.past(task)
+
+  claim is_permutation(after.chosen(:all, part), before.chosen(:all, part))
+
+  empties_one_slot(before, after, task, after.slots.size)
+  was = before.ended.past + before.pasts(before.chosen_slots(:all))
+  now = after.ended.past + after.pasts(after.chosen_slots(:all))
+  prove is_permutation(now, was)
+  permutation_filter(now, was, cycle => part.covers(cycle.nest))
+}
+
 internal proof fn parts_are_of_whole(counters: Juggler, tasks: Tasks) {
   spec run = counters.chosen(tasks, :whole)
 

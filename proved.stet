@@ -19,8 +19,9 @@ pub data Session {
   ours: Size,
 }
 
-// The task makes its marks before it runs the work. Some of them may be refused.
-pub data Slice { task: Size, work: Work, marks: List<Mark> = [] }
+// The task makes its marks before it runs the work. Some of them may be refused. After its last
+// slice, any task but ours is ended, and a new one takes its number.
+pub data Slice { task: Size, work: Work, marks: List<Mark> = [], is_last: Bool = false }
 
 pub data Mark { region: Size, is_entry: Bool }
 
@@ -239,8 +240,8 @@ fn play(session: Session) -> (Juggler, Task) fails NeverFits {
   ours = tasks[session.ours]
   var regions = List<Region>()
   for at, slice in session.slices {
-    invariant is_planned_for(counters, session) and are_all_tasks(tasks, counters)
-    invariant ours.index == session.ours
+    invariant is_planned_for(counters, session) and are_going(tasks, counters)
+    invariant tasks.get(session.ours) == ours
       and has_run(counters, ours, session.slices[..at], session.ours)
 
     add_tasks(edit counters, edit tasks, slice.task)
@@ -251,21 +252,38 @@ fn play(session: Session) -> (Juggler, Task) fails NeverFits {
     }
 
     counters.run(tasks[slice.task], slice.work)
+    prove has_run(counters, ours, session.slices[..at + 1], session.ours)
+    if slice.is_last and slice.task != session.ours {
+      replace_task(edit counters, edit tasks, slice.task)
+    }
   }
 
   (counters, ours)
 }
 
 fn add_tasks(edit counters: Juggler, edit tasks: List<Task>, last: Size) {
-  proved require are_all_tasks(tasks, counters)
+  proved require are_going(tasks, counters)
 
-  claim are_all_tasks(tasks, counters) and keeps_tasks(old counters, counters)
+  claim are_going(tasks, counters) and keeps_tasks(old counters, counters)
+  claim (old tasks).is_prefix_of(tasks)
 
   while tasks.size <= last {
-    invariant are_all_tasks(tasks, counters) and keeps_tasks(old counters, counters)
+    invariant are_going(tasks, counters) and keeps_tasks(old counters, counters)
 
     tasks.push(counters.add_task())
   }
+}
+
+fn replace_task(edit counters: Juggler, edit tasks: List<Task>, number: Size) {
+  proved require are_going(tasks, counters)
+
+  claim are_going(tasks, counters)
+  claim every at, task in old tasks {
+    at == number or (tasks.get(at) == task and counters.past(task) == (old counters).past(task))
+  }
+
+  counters.end_task(tasks[number])
+  tasks[number] = counters.add_task()
 }
 
 fn make_mark(edit counters: Juggler, edit regions: List<Region>, task: Task, mark: Mark) {
@@ -288,9 +306,8 @@ spec fn is_planned_for(counters: Juggler, session: Session) -> Bool {
   }
 }
 
-spec fn are_all_tasks(tasks: [Task], counters: Juggler) -> Bool {
-  tasks.size == counters.task_count()
-    and every at, task in tasks { task.index == at and counters.has_task(task) }
+spec fn are_going(tasks: [Task], counters: Juggler) -> Bool {
+  tasks.all_distinct(task => task) and every task in tasks { counters.has_task(task) }
 }
 
 spec fn keeps_tasks(before: Juggler, after: Juggler) -> Bool {

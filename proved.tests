@@ -41,6 +41,13 @@ test "a session can have marks, and a pinned group is exact in a part of it" {
   expect pinned_part_total(session, :all, :outside, always, :instructions).0 == :exact(600)
 }
 
+test "a session can end tasks, and a pinned group is still exact for all of them" {
+  var session = following(1)
+  for edit slice in session.slices { slice.is_last = true }
+  expect pinned_total(session, always, :instructions) == :exact(300)
+  expect pinned_part_total(session, :all, :whole, always, :instructions).0 == :exact(900)
+}
+
 test "a run can be broken down by region" {
   var counters = Juggler([cache, prefetch, always], 100)
   task = counters.add_task()

@@ -267,11 +267,7 @@ fn add_tasks(edit counters: Juggler, edit tasks: List<Task>, last: Size) {
   claim are_going(tasks, counters) and keeps_tasks(old counters, counters)
   claim (old tasks).is_prefix_of(tasks)
 
-  while tasks.size <= last {
-    invariant are_going(tasks, counters) and keeps_tasks(old counters, counters)
-
-    tasks.push(counters.add_task())
-  }
+  while tasks.size <= last { tasks.push(counters.add_task()) }
 }
 
 fn replace_task(edit counters: Juggler, edit tasks: List<Task>, number: Size) {

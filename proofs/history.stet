@@ -276,27 +276,3 @@ pub proof fn owns_one_more(
     owns_one_more(cycles[..cycles.size - 1], regions, at, rounds, events)
   }
 }
-
-// The same cycles are watched, whatever order they're taken in.
-pub proof fn watching_ignores_order(
-  cycles: [Cycle],
-  reordered: [Cycle],
-  rounds: [Round],
-  events: [Event],
-) {
-  require is_permutation(cycles, reordered)
-
-  spec seen = watched(cycles, rounds, events)
-  spec seen_reordered = watched(reordered, rounds, events)
-
-  claim cycles.size == reordered.size and seen.size == seen_reordered.size
-  claim every event: Event { happened(seen, event) == happened(seen_reordered, event) } by {
-    permutation_sum(seen, seen_reordered, cycle => cycle.count(event))
-  }
-
-  permutation_filter(
-    cycles,
-    reordered,
-    cycle => 0 <= cycle.round < rounds.size and counts_all(rounds[cycle.round], events),
-  )
-}

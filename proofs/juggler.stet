@@ -124,7 +124,6 @@ proof fn ending_keeps_cycles(before: Juggler, after: Juggler, task: Task, part: 
   was = before.ended.past + before.pasts(before.chosen_slots(:all))
   now = after.ended.past + after.pasts(after.chosen_slots(:all))
   prove is_permutation(now, was)
-  permutation_filter(now, was, cycle => part.covers(cycle.nest))
 }
 
 internal proof fn parts_are_of_whole(counters: Juggler, tasks: Tasks) {

@@ -14,6 +14,4 @@ pub proof fn reading_ignores_order(
     is_true_reading(second, reordered, rounds, events)
 
   claim first == second
-
-  history.watching_ignores_order(past, reordered, rounds, events)
 }

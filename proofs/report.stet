@@ -49,12 +49,9 @@ proof fn leaves_out_the_same(
 
   prove every group in groups {
     watched(past, rounds, group.events).size == watched(reordered, rounds, group.events).size
-  } by {
-    history.watching_ignores_order(past, reordered, rounds, group.events)
   }
 
   if events.last() is some(last) {
-    history.watching_ignores_order(past, reordered, rounds, [last])
     prove is_left_out(last, past, rounds, groups) == is_left_out(last, reordered, rounds, groups)
     leaves_out_the_same(events[..events.size - 1], past, reordered, rounds, groups)
   }

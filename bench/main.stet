@@ -1,4 +1,5 @@
-// Times task switches, marking, a long run and planning. It panics if an exact total is wrong.
+// Times task switches, marking, ending, a long run and planning. It panics if an exact total is
+// wrong.
 
 import juggler { Event, Group, Juggler, Work }
 import random
@@ -97,6 +98,32 @@ fn time_pooled_report(task_count: Size) {
   Console.print("a region's report for {task_count.with_commas()} tasks: {elapsed}")
 }
 
+// Each task has visited this many regions, and a hundred are going at once.
+fn time_endings(groups: [Group], region_count: Size, batches: Int) {
+  var counters = Juggler(groups), elapsed = 0s
+  regions = List.filled_by(region_count, _ => counters.add_region())
+  work = busy(100)
+  for _ in 0..batches {
+    tasks = List.filled_by(100, _ => counters.add_task())
+    for task in tasks {
+      for region in regions { counters.enter(task, region) }
+      counters.run(task, work)
+      for region in reverse regions { counters.leave(task, region) }
+    }
+
+    start = Clock.monotonic()
+    for task in tasks { counters.end_task(task) }
+    elapsed += Clock.monotonic() - start
+  }
+
+  ended = 100 * batches
+  cycles = counters.read_part(:all, :whole, []).coverage.task_cycles
+  if cycles != ended * work.cycles { panic("ending lost cycles") }
+  each_ns = elapsed.float_seconds() * 1e9 / F64(ended)
+  setting = "{region_count.with_commas()} regions and {counters.round_count().with_commas()} rounds"
+  Console.print("ending a task, with {setting}: {each_ns.to_fixed(1)} ns")
+}
+
 fn time_long_run() {
   var counters = Juggler(thirty())
   task = counters.add_task()
@@ -149,6 +176,9 @@ fn main() {
   time_visits(thirty(), 5_000_000)
   time_visits(every_group(), 2000)
   time_pooled_report(100_000)
+  for region_count in [0, 2] { time_endings(thirty(), region_count, 10_000) }
+  time_endings(thirty(), 1000, 5)
+  time_endings(every_group(), 2, 2)
   time_long_run()
   time_planning(thirty())
   time_planning(every_group())

@@ -51,7 +51,8 @@ it with `stet build demo/main.stet -o tmp/demo`, and run `tmp/demo`.
 | `Juggler(groups, turn_cycles, seed)` | Packs the groups into *rounds*, which take turns on the counters. A turn is 10,007 cycles unless you say otherwise. The seed decides the order of the turns. It's any Int, and 0 unless you give one. The call fails with `NeverFits` if a group can't fit, by itself or beside the pinned groups, which are in every round. |
 | `Work(cycles, counts)` | Describes a stretch of execution, with its events spread evenly. It fails with `TooFrequent` if the processor couldn't go that fast. |
 | `add_task()` | Returns a new task, which is only good for this Juggler. |
-| `has_task(task)` | Says whether a task is this Juggler's. The other calls that take a task panic if it isn't. |
+| `end_task(task)` | Ends the task and any visits that it has under way, and frees its room for later tasks. What it ran stays in the figures for [all tasks](#regions-and-many-tasks). It takes no simulated cycles. |
+| `has_task(task)` | Says whether a task is this Juggler's, and hasn't ended. The other calls that take a task, even `end_task`, panic if that isn't so. |
 | `run(task, work)` | Switches to the task, runs the work and saves the counts. |
 | `read(task, events)` | Returns a `Reading` of the task so far, over the cycles in which all of those events were on. It fails with `NotMeasured` if they never share a round, so put related events in one group. |
 | `report(task)` | Returns a `Reading` for each group, and prints as a table. If rotated groups keep an event on for the whole run between them, its exact total is added, under the group `any`. |
@@ -83,7 +84,8 @@ events.stet lists the thirty events, the counters that each can use and its top 
 
 ## Regions, and many tasks
 To see where the cycles go, have tasks enter and leave *regions* between their pieces of work. Each of
-these tasks is too short to see every group, but together they do.
+these tasks is too short to see every group, but together they do. Each is ended when it's done, so the
+memory doesn't grow with their number.
 
 ```stet
 import perf/juggler { Group, Juggler, Part, Work }
@@ -106,6 +108,7 @@ fn main() {
     counters.run(request, Work(4000, [(:instructions, 2400), (:l3_reads, 200), (:l3_misses, 80)]))
     counters.leave(request, scan)
     counters.leave(request, query)
+    counters.end_task(request)
   }
 
   Console.print("{counters.report_part(:all, :in_all(query))}")
@@ -141,7 +144,8 @@ the rest: 1.5000 instructions a cycle
 | `entry_count(tasks, region)` | How many times those tasks have entered the region. |
 
 `tasks` is a `Tasks`: `:one(task)`, `:listed([first, second])` or `:all`. A task that's listed twice
-counts once. `part` is a `Part` of their runs so far, which includes visits that are still under way:
+counts once. Only `:all` includes the ended tasks, so take a task's own readings before you end it.
+`part` is a `Part` of their runs so far, which includes visits that are still under way:
 
 | Part | Its cycles |
 |-|-|
@@ -162,8 +166,9 @@ group's events are then `:unobserved` there. Read it over more visits or tasks, 
 A task switch reads each counter once and adds to one record. It never clears or restores a count.
 The end of a turn draws just the next round, so no switch pays for shuffling a whole lap. Nor does it
 touch any region: entering and leaving do that work, in time that grows with the number of rounds but
-not with the depth. These are bench/main.stet's best times on one core of a busy machine, including
-simulating the processor:
+not with the depth. Ending a task takes time that grows with the rounds, and with the regions that it
+entered. These are bench/main.stet's best times on one core of a busy machine, including simulating
+the processor:
 
 | Job | Time |
 |-|-|
@@ -175,28 +180,36 @@ simulating the processor:
 | A visit (entering, one switch and leaving), with 10 rounds | about 300 ns |
 | The same with 22,304 rounds | about 0.5 ms |
 | A region's report for 100,000 tasks, with 10 rounds | 55 ms |
+| Ending a task that entered no region, with 10 rounds | about 100 ns |
+| The same if it entered 2 regions | about 300 ns |
+| The same with 1,000 regions, or with 2 regions and 22,304 rounds | about 0.5 ms |
 | A run of 10^12 cycles, in which a counter wraps 122 million times | 8 s |
 | Planning thirty groups | 0.03 ms |
 | Planning all 26,658 groups that can fit | 3 s |
 
 A reading looks at every round, so a report takes 0.02 ms for thirty groups, and about 12 s for all
-26,658. `read_part` and `report_part` first add up every round of each chosen task, once.
+26,658. `read_part` and `report_part` first add up every round of each chosen task, once. The ended
+tasks are already added up, so together they cost as much as one.
 
 | What takes memory | Bytes |
 |-|-|
-| A task | 48 for each round, and about 250 more |
+| A task | 48 for each round, and about 280 more |
 | A region | 16 |
 | Each region that a task has entered, however often | 80 for each round, and about 200 more |
 | Once more for a task that has entered any region | 40 for each round, and about 100 more |
 | Each level of a task's deepest nesting | 16 |
+| An ended task's place, until a later task takes it | under 300 |
+| All of the ended tasks together, and again for each region that any of them entered | 80 for each round, and about 250 more |
 
-All of that is kept as long as the Juggler lives. Repeating a visit takes no more, and a task takes
-none for a region that it never entered.
+A task's memory is kept until it ends, and the rest as long as the Juggler lives. Repeating a visit
+takes no more, and a task takes none for a region that it never entered. With the demo's groups,
+200,000 of the requests above take under 1 MB, or about 750 MB if they aren't ended.
 
 ## What's proved
 The claims judge each count against a record of every cycle that its task ran (history.stet), which
 only the proofs keep. proved.stet states the main results for whole sessions, with any number of
-tasks, any marking of regions and any seed. The numbers are those of the rules in NOTES.md.
+tasks, any marking of regions, any ending of the other tasks and any seed. The numbers are those of
+the rules in NOTES.md.
 
 - A reading's counts are just what happened in one set of the task's cycles: those in which all of
   its events were on the counters. Its coverage is how many those were, and how many the task ran.
@@ -233,14 +246,18 @@ tasks, any marking of regions and any seed. The numbers are those of the rules i
 - Entering and leaving change only that task's regions. They take no cycles and move no turn. Leaving
   fails exactly when the region isn't the innermost, and then changes nothing. `entry_count` is how
   often the chosen tasks entered.
+- Every reading, report and entry count for all tasks is the same just after a task ends as it was
+  just before (11). Ending takes no cycles, and changes no other task.
+- `has_task` is false for an ended task, whatever calls follow and whatever stamps are drawn (12).
+- A new task gets a new place only if no ended task's place is free.
 
 Otherwise the proofs cover just the calls that return. They take as given the data sheet in
 events.stet, and that work spreads its events evenly. They don't say how near an estimate is to the
 truth, beyond its bounds.
 
 ## What's checked at run time
-- That a task (5) or a region is this Juggler's own. One from another gets through only if its random
-  stamp matches, which is one chance in 2^63.
+- That a task (5) or a region is this Juggler's own, and that the task hasn't ended (12). One from
+  another Juggler gets through only if its random stamp matches, which is one chance in 2^63.
 - Overflow of the 64-bit totals, which would take at least 2^60 cycles.
 
 ## What's only tested
@@ -248,15 +265,17 @@ truth, beyond its bounds.
 - That every round is equally likely to get each place in a lap, whatever happened in other laps and
   tasks or with the next seed, and so that a long loop's estimates come near the truth.
 - That two whole runs with the same seed give equal figures, as does a copy that's made partway (8).
-- That a copy keeps its regions, with each task still inside its own.
+- That a copy keeps its regions, with each task still inside its own, and keeps a task that's ended in
+  the original.
 - That tasks and regions of different Jugglers get different stamps, and are refused.
-- That running, marking, reading and reporting don't panic, except on a foreign task or region or an
-  overflow.
-- That a million visits from inside 10,000 regions take under 10 s. The other times, and the memory,
-  are only measured.
+- That running, marking, ending, reading and reporting don't panic, except on a foreign or ended task,
+  a foreign region or an overflow.
+- That a million visits from inside 10,000 regions take under 10 s. So do a million requests that are
+  ended, in at most 1 MB more than 10,000 take. The other times and sizes are only measured.
 - Who gets a round's spare counters. The packing is greedy, and may use more rounds than it has to.
 - Which group a refusal names, when several that aren't pinned can't fit.
 - All printed text. Reports of random runs are compared with their readings, and printed ratios of
   every size with their values.
 
-The proved counts are also compared with a cycle-by-cycle version, on random groups, seeds and marks.
+The proved counts are also compared with a cycle-by-cycle version, on random groups, seeds and marks,
+and with tasks that end at random.

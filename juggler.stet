@@ -1,7 +1,8 @@
 // Shares a simulated processor's four event counters among many measurements.
 //
 // Make a Juggler from groups of events, add tasks, run their work in any order, and then take
-// readings. Tasks can mark regions, to have those read separately. README.md has examples.
+// readings. Tasks can mark regions, to have those read separately. Ending a task frees its room.
+// README.md has examples.
 
 pub module
 

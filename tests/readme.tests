@@ -42,7 +42,8 @@ test "the first example prints the same with each piece of work in a region" {
   expect counters.entry_count(:all, region) == 200
 }
 
-test "the second example has the figures that are shown" {
+test "the second example has the figures that are shown, whether or not its requests are ended" {
+  ends_requests = each(true, false)
   var counters = three_groups()
   query = counters.add_region()
   scan = counters.add_region()
@@ -55,6 +56,7 @@ test "the second example has the figures that are shown" {
     counters.run(request, Work(4000, [(:instructions, 2400), (:l3_reads, 200), (:l3_misses, 80)]))
     counters.leave(request, scan)
     counters.leave(request, query)
+    if ends_requests { counters.end_task(request) }
   }
 
   expect "{counters.report_part(:all, :in_all(query))}".lines() == [

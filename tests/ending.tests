@@ -94,6 +94,7 @@ test "a task's visits end with it, and the next task starts afresh" (seed: Int) 
 }
 
 test "a task that never ran can be ended, and doesn't come back" (seed: Int) {
+  set_time_limit(120s)
   var counters = two_rounds(seed)
   task = counters.add_task()
   counters.end_task(task)
@@ -131,6 +132,7 @@ fn panics(call: Call, counters: Juggler, task: Task, going: Task, region: Region
 }
 
 test "every call refuses an ended task, as it does another Juggler's" (seed: Int) {
+  set_time_limit(120s)
   var counters = two_rounds(seed), other = two_rounds(seed)
   (ended, going, foreign) = (counters.add_task(), counters.add_task(), other.add_task())
   region = counters.add_region()

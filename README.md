@@ -206,58 +206,65 @@ takes no more, and a task takes none for a region that it never entered. With th
 200,000 of the requests above take under 1 MB, or about 750 MB if they aren't ended.
 
 ## What's proved
-The claims judge each count against a record of every cycle that its task ran (history.stet), which
-only the proofs keep. proved.stet states the main results for whole sessions, with any number of
-tasks, any marking of regions, any ending of the other tasks and any seed. The numbers are those of
-the rules in NOTES.md.
+The proofs compare each count with a record of every cycle that its task ran (history.stet), which the
+running program doesn't keep. proved.stet states the main results. They hold for any number of tasks
+and any seed. The numbers in brackets are those of the rules in NOTES.md.
 
-- A reading's counts are just what happened in one set of the task's cycles: those in which all of
-  its events were on the counters. Its coverage is how many those were, and how many the task ran.
-  That's so for rotated groups too (1).
-- A total that was observed for the whole run is exact, and is what really happened in that task,
-  however the counters wrap and the tasks are mixed. Every total in a pinned group's own reading
-  is (2).
-- A group is refused exactly when no setting of the counters could count it beside the pinned groups,
-  and the refusal blames those only if the group would fit alone. If the pinned groups clash, it
-  names the first that can't join the earlier ones. Every group that's accepted can be read, and no
-  counter is given an event that it can't count (3).
-- Groups that all fit at once are never rotated, and there are never more rounds than groups, apart
-  from one for an empty list. Planning ends, and neither it nor making a `Work` panics, unless memory
-  or the stack runs out.
-- A total or a ratio is called exact only if every cycle was observed, and has no number if the task
-  ran and none was. An estimated total is the count scaled to the nearest whole number. Its bounds
-  are the count, and the count plus the event's top speed in each missed cycle, and the truth is
-  between them. A ratio is the floating-point quotient of its two counts (4).
-- Running work charges its task for all of it and for nothing else, and changes no other task's
-  counts (5). It always ends, and never allocates.
-- In each lap of a task's own cycles, every round has exactly one whole turn, whatever the seed (7).
-  So every group is observed for at least a turn in each lap (6), and no round is off the counters for
-  more than 2 × (`round_count()` − 1) turns in a row.
+Planning:
+- A group is refused exactly when no setting of the counters could count it beside the pinned groups.
+  Every group that's accepted can be read, and no counter is given an event that it can't count (3).
+- A refusal blames the pinned groups only if the group would fit alone. If the pinned groups clash, it
+  names the first that can't join the earlier ones.
+- Groups that all fit at once are never rotated. There are never more rounds than groups, except that
+  an empty list gets one round.
+- Planning always finishes. Neither it nor making a `Work` panics, if the numbers given are
+  [in range](#whats-checked-at-run-time) and there's enough memory and stack.
+
+Running:
+- Work is charged in full to its own task, and to no other (5). Running it always finishes, and never
+  allocates.
+- In each whole lap of a task, every round has exactly one turn (7), so every group is observed for at
+  least a turn (6). No round is off the counters for more than 2 × (`round_count()` − 1) turns in a row.
 - Which round is on in each of a task's cycles depends only on the number of rounds, the turn's
   length, the seed and how many tasks were added before it (8).
+
+Figures:
+- A reading counts just what happened in the cycles in which all of its events were on the counters,
+  even if they're rotated. Its coverage is how many cycles those were, and how many the task ran (1).
+- If a reading covers the whole run, its totals are exact and true, however the counters wrap and the
+  tasks are switched. A pinned group that's read by itself always covers the whole run (2).
+- A total or a ratio is called exact only if every cycle was observed. It has no number if the task ran
+  and no cycle was observed (4).
+- An estimated total is the count, scaled to the whole run and rounded to the nearest whole number.
+  The truth is between its bounds: the count itself, and the count plus the event's top speed in each
+  missed cycle. A ratio is the floating-point quotient of its two counts.
 - A report has each group's reading. It has one more for each measured event that was on for the
   whole run though none of its groups was, and no others.
-- A reading or a report of a part is just as true of the chosen cycles, with each chosen task taken
-  once. Its bounds hold, it's refused for the same events, and a pinned group's totals are exact in
-  every part and for any tasks (4, 10).
-- Work is charged once to each part that its task is in, for any tasks that include it, and to nothing
-  else. The regions' own cycles and those outside add up to the whole run's, and so do their observed
-  cycles and their unscaled counts (9).
+
+Regions, and ending tasks:
+- The rules for figures also hold for any part of any tasks' runs, with each chosen task taken once.
+  The same events can be read there, and a pinned group that's read by itself is still exact (4, 10).
+- Work is charged once to each part that its task is in, and to no other part. The regions' own cycles
+  and those outside add up to the whole run's, and so do their observed cycles and their unscaled
+  counts (9).
 - Entering and leaving change only that task's regions. They take no cycles and move no turn. Leaving
   fails exactly when the region isn't the innermost, and then changes nothing. `entry_count` is how
   often the chosen tasks entered.
 - Every reading, report and entry count for all tasks is the same just after a task ends as it was
   just before (11). Ending takes no cycles, and changes no other task.
-- `has_task` is false for an ended task, whatever calls follow and whatever stamps are drawn (12).
-- A new task gets a new place only if no ended task's place is free.
+- `has_task` stays false for an ended task, whatever calls follow and whatever stamps are drawn (12).
+- A new task reuses free room whenever there is any. That ending a task frees its room, so that memory
+  doesn't grow with the ended tasks, is only tested.
 
-Otherwise the proofs cover just the calls that return. They take as given the data sheet in
+The proofs don't rule out a panic, except where that's said above. They take as given the data sheet in
 events.stet, and that work spreads its events evenly. They don't say how near an estimate is to the
-truth, beyond its bounds.
+truth, beyond a total's bounds. An estimated ratio has no bounds.
 
 ## What's checked at run time
 - That a task (5) or a region is this Juggler's own, and that the task hasn't ended (12). One from
   another Juggler gets through only if its random stamp matches, which is one chance in 2^63.
+- That a turn is at least 1 cycle, and that a `Work`'s cycles and counts are from 0 to 2^56. Any other
+  number panics, and isn't a failure that you can catch.
 - Overflow of the 64-bit totals, which would take at least 2^60 cycles.
 
 ## What's only tested

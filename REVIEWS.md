@@ -35,3 +35,40 @@ All of it went through a separate project that adds the package and grants it on
 
 Earlier tickets settled the other gaps that could hurt: a pinned event that's read beside a rotated one
 is only estimated, the packing is greedy, and a report on thousands of groups is slow.
+
+## 2027-01-08: a second look at the same code (7746815)
+**No bug found.** This review looked where the one above didn't.
+
+### What was tried
+Except for the demo, the benchmark and the package's release, all of it went through a separate project.
+
+- 20,000 requests that share a Juggler through a `shared port`, 500 at a time with random sleeps. Their
+  report and entry count are the same as when they run one by one.
+- `stet release` of the package and of that caller, and `stet prove deps` there. All pass, and so does
+  proving a caller that has a `const` Work.
+- One program built with and without `--dev`, and as JavaScript. All three print the same figures for
+  the extreme seeds, and for turns just either side of a counter's wrap. Its 2,000 splits of work of up
+  to 2^56 cycles agree with exact arithmetic.
+- 3,000 random lists of 2 to 11 groups, against a search for the best packing. 2,896 got the fewest
+  rounds possible, and the rest one more. Giving a list twice over never changed its number of rounds,
+  and reversing it changed that for 77. Every group had a turn, and each pinned one had them all.
+- One burst at the start or the end of a run of 1 to 10 laps, with 100,000 seeds each (question 1).
+- README.md's sizes for tasks, regions, nesting and ended tasks' regions, with 200,000 of each. They're
+  as it says. Reading after every step, while 200,000 tasks or regions pile up, takes under a second in
+  all. So does a report on a list that names each of 200,000 tasks three times.
+- Printed ratios at the edges of their rounding, and a reading that's kept after its task ends.
+- The demo and the benchmark. Most times here were about twice README.md's. The furthest off was
+  ending a task with 2 regions and 22,304 rounds, which took 2.4 ms where it says 0.5.
+
+### For the owner to decide
+1. **Should README.md warn against averaging or adding short runs' estimates?** With the demo's groups,
+   a task runs 120,084 idle cycles (one lap), and then 10,007 with 1,000 l3_misses. Of the seeds 0 to
+   99,999, 91,528 give ~0 and 8,472 give ~6,500, so their mean is 551. Adding the estimates of 100,000
+   such tasks gives 54% of the truth, while reading them together with `:all` gives 99%. After two idle
+   laps the mean is about 700, and after ten about 900. A run of just one whole lap has no such skew.
+   Each figure follows the rule for scaling, and its bounds hold. But README.md puts a short run's error
+   down to chance and offers another seed, and no number of seeds removes this one.
+2. **Should README.md tell a server to ask `has_task` first?** If the Juggler is behind a `shared port`,
+   one request that ends its task twice stops the whole program with exit code 101, even inside
+   `tasks.isolated`, and every count is lost. The ticket asks for that panic, and Stet ends a program on
+   any panic in a shared edit. But a server whose timeout and whose reply both end the task would meet it.

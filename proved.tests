@@ -48,6 +48,14 @@ test "a session can end tasks, and a pinned group is still exact for all of them
   expect pinned_part_total(session, :all, :whole, always, :instructions).0 == :exact(900)
 }
 
+test "a part's ratio can be undefined, or have a number" {
+  var counters = Juggler([cache])
+  counters.run(counters.add_task(), Work(100, [(:l3_reads, 40)]))
+  expect any_part_ratio(counters, :all, :outside, cache.events, :l3_reads, :l3_misses) == :undefined
+  expect any_part_ratio(counters, :all, :outside, cache.events, :l3_misses, :l3_reads)
+    == :exact(0.0)
+}
+
 test "a run can be broken down by region" {
   var counters = Juggler([cache, prefetch, always], 100)
   task = counters.add_task()

@@ -73,6 +73,28 @@ test "no figure contradicts what really happened" (seed: u64) {
   }
 }
 
+test "a printed ratio passes for certain only if every cycle was observed" (seed: u64) {
+  session = random_session(seed)
+  (counters, tasks) = play(session)
+  for index, task in tasks {
+    for group in session.groups {
+      reading = counters.read(task, group.events)
+      for at, divisor in group.events {
+        printed = "{reading.ratio(group.events[0], divisor)}"
+        if reading.coverage.is_complete() {
+          truth = work_of(session, index).sum(work => work.count(divisor))
+          expect if truth == 0 { printed == "undefined" } else { printed.to_float() is not none }
+        } else if reading.coverage.observed_cycles > 0 {
+          expect printed.starts_with("~")
+          expect (printed == "~undefined") == (reading.counts[at].observed == 0)
+        } else {
+          expect printed == "unobserved"
+        }
+      }
+    }
+  }
+}
+
 test "every group gets a turn in each lap of the rounds" (seed: u64) {
   session = random_session(seed)
   (counters, tasks) = play(session)

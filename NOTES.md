@@ -27,6 +27,8 @@ None.
 11. Every reading, report and entry count for all tasks is the same just after a task ends as it was
     just before.
 12. An ended task stays refused, however many tasks are added later.
+13. A ratio is plain `undefined` only if its divisor truly was 0 over all of the chosen cycles, and all
+    of them were observed.
 
 ## Other rules
 - The processor is the package's own: thirty events, four counters of 16 bits, a clock and an alarm.

@@ -63,7 +63,7 @@ A `Reading` has the `coverage` (cycles observed, and cycles run), the unscaled `
 | Call | Its answer |
 |-|-|
 | `total(event)` | `:exact(n)`, `:estimate(e)` or `:unobserved`. An estimate has a `value`, and the bounds `at_least` and `at_most`. |
-| `ratio(a, b)`, `per_cycle(event)` | `:exact(x)`, `:estimate(x)`, `:unobserved`, or `:undefined` if the divisor was 0 in the observed cycles |
+| `ratio(a, b)`, `per_cycle(event)` | `:exact(x)`, `:estimate(x)` or `:unobserved`. If the divisor was 0, it's `:undefined` when every cycle was observed, or there were none. When only some were, it's `:undefined_estimate`, which prints as `~undefined`: the divisor may have happened in the others. |
 
 A task's own cycles fall into laps, in which every round has one turn. The order is drawn afresh for
 each lap of each task, so a loop can't keep step with it, and short tasks see different groups. Runs
@@ -235,6 +235,8 @@ Figures:
   tasks are switched. A pinned group that's read by itself always covers the whole run (2).
 - A total or a ratio is called exact only if every cycle was observed. It has no number if the task ran
   and no cycle was observed (4).
+- A ratio is plain `:undefined` just when every cycle was observed and its divisor truly was 0 (13). It's
+  `:undefined_estimate` just when only some were observed, and the divisor was 0 in those.
 - An estimated total is the count, scaled to the whole run and rounded to the nearest whole number.
   The truth is between its bounds: the count itself, and the count plus the event's top speed in each
   missed cycle. A ratio is the floating-point quotient of its two counts.
@@ -243,7 +245,7 @@ Figures:
 
 Regions, and ending tasks:
 - The rules for figures also hold for any part of any tasks' runs, with each chosen task taken once.
-  The same events can be read there, and a pinned group that's read by itself is still exact (4, 10).
+  The same events can be read there, and a pinned group that's read by itself is still exact (4, 10, 13).
 - Work is charged once to each part that its task is in, and to no other part. The regions' own cycles
   and those outside add up to the whole run's, and so do their observed cycles and their unscaled
   counts (9).
@@ -281,8 +283,8 @@ truth, beyond a total's bounds. An estimated ratio has no bounds.
   ended, in at most 1 MB more than 10,000 take. The other times and sizes are only measured.
 - Who gets a round's spare counters. The packing is greedy, and may use more rounds than it has to.
 - Which group a refusal names, when several that aren't pinned can't fit.
-- All printed text. Reports of random runs are compared with their readings, and printed ratios of
-  every size with their values.
+- All printed text. Reports and ratios of random runs are compared with their readings, and printed
+  ratios of every size with their values.
 
 The proved counts are also compared with a cycle-by-cycle version, on random groups, seeds and marks,
 and with tasks that end at random.

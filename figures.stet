@@ -9,9 +9,13 @@ pub type Total = exact(Int) | estimate(Estimate) | unobserved
 // bounds suppose nothing: the true total is always between them.
 pub data Estimate { value: Int, at_least: Int, at_most: Int }
 
-// One count divided by another from the same cycles. It's `undefined` if the divisor was 0 in the
-// cycles that were observed.
-pub type Ratio = exact(F64) | estimate(F64) | undefined | unobserved
+// One count divided by another from the same cycles.
+pub type Ratio =
+  | exact(F64)
+  | estimate(F64)
+  | undefined           // The divisor was 0, and every cycle was observed.
+  | undefined_estimate  // It was 0 in the cycles that were observed, but some were missed.
+  | unobserved
 
 // How many cycles something was really observed for. `task_cycles` is all that the task ran, or all
 // that were chosen, however many tasks those came from.
@@ -44,7 +48,10 @@ pub fn divided(dividend: Int, divisor: Int, coverage: Coverage) -> Ratio {
   claim is_quotient(result, dividend, divisor, coverage)
 
   if coverage.observed_cycles == 0 and not coverage.is_complete() { return :unobserved }
-  if divisor == 0 { return :undefined }
+  if divisor == 0 {
+    return if coverage.is_complete() { :undefined } else { :undefined_estimate }
+  }
+
   value = F64(dividend) / F64(divisor)
   if coverage.is_complete() { :exact(value) } else { :estimate(value) }
 }
@@ -66,6 +73,7 @@ pub Ratio is Shown {
       :exact(value) => ratio_digits(value)
       :estimate(value) => "~{ratio_digits(value)}"
       :undefined => "undefined"
+      :undefined_estimate => "~undefined"
       :unobserved => "unobserved"
     }
   }
@@ -115,7 +123,8 @@ pub spec fn is_quotient(ratio: Ratio, dividend: Int, divisor: Int, coverage: Cov
   match ratio {
     :exact(value) => is_float_quotient(value, dividend, divisor) and observed == whole
     :estimate(value) => is_float_quotient(value, dividend, divisor) and 0 < observed < whole
-    :undefined => divisor == 0 and (observed > 0 or whole == 0)
+    :undefined => divisor == 0 and observed == whole
+    :undefined_estimate => divisor == 0 and 0 < observed < whole
     :unobserved => 0 == observed < whole
   }
 }

@@ -34,7 +34,8 @@ test "scaling keeps every digit of a very long run" {
 test "a ratio says whether it's an estimate" {
   expect "{divided(1, 8, seen(9, 9))}" == "0.1250"
   expect "{divided(1, 8, seen(8, 9))}" == "~0.1250"
-  expect "{divided(1, 0, seen(8, 9))}" == "undefined"
+  expect "{divided(1, 0, seen(9, 9))}" == "undefined"
+  expect "{divided(1, 0, seen(8, 9))}" == "~undefined"
   expect "{divided(0, 0, seen(0, 9))}" == "unobserved"
 }
 

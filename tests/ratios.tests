@@ -55,7 +55,7 @@ test "a ratio is plain undefined until one cycle is missed" {
 
   counters.run(task, idle(1))
   guessed = miss_rate(counters.read(task, cache.events))
-  expect guessed != known and "{guessed}" == "~undefined"
+  expect guessed != known and guessed == :undefined_estimate and "{guessed}" == "~undefined"
 }
 
 test "a ratio with no observed cycle is unobserved" {

@@ -76,9 +76,17 @@ rounds. At the start of a task it's at most half of that.
 
 An estimate supposes that the task behaved the same while its group was off. Chance can fool it, as
 when a burst is rare or a run is short. Another seed, as in `Juggler(groups, seed: 1)`, gives a second
-opinion. An estimate's bounds suppose only the processor's top speed, so they always hold, and are
-wide. Pin a group if you need its exact totals, and read it by itself: a reading that also has a
-rotated event covers only that event's cycles.
+opinion on that.
+
+A run that stops partway through a lap can be skewed as well, which averaging over seeds doesn't cure.
+The skew fades with more laps. **So [read short tasks together](#regions-and-many-tasks), and don't add
+or average their estimates.** Say that 100,000 tasks with the demo's groups each idle for a lap, and
+then have 1,000 `l3_misses` in one more turn. Read together, they give 99% of the truth, but their own
+estimates add up to 54%. That's 69% if they idle for two laps, and 90% for ten.
+
+An estimate's bounds suppose only the processor's top speed, so they always hold, and are wide. Pin a
+group if you need its exact totals, and read it by itself: a reading that also has a rotated event
+covers only that event's cycles.
 
 events.stet lists the thirty events, the counters that each can use and its top speed.
 
@@ -273,6 +281,7 @@ truth, beyond a total's bounds. An estimated ratio has no bounds.
 - The data sheet, against a second copy that's laid out by counter and by speed.
 - That every round is equally likely to get each place in a lap, whatever happened in other laps and
   tasks or with the next seed, and so that a long loop's estimates come near the truth.
+- The figures above for the skew of short runs, with seed 0.
 - That two whole runs with the same seed give equal figures, as does a copy that's made partway (8).
 - That a copy keeps its regions, with each task still inside its own, and keeps a task that's ended in
   the original.

@@ -55,3 +55,31 @@ fn ready_counters() -> Juggler {
   planned
 }
 END
+
+# This constant makes every call that one can. The others need a task or a region, and so Random.
+#
+# Stet won't prove a constant Juggler's claims if working it out leads to std's `has`, `find` or
+# `sorted` from a function that has a `require`. So it's all under one here, as a user's may be.
+try_program <<'END'
+const planned = checked(100) catch _ { panic("the group fits, and can be read") }
+
+fn checked(turn_cycles: Int) -> Juggler {
+  require turn_cycles > 0
+
+  counters = Juggler(groups, turn_cycles, seed: 1)
+  reading = counters.read_part(:listed([]), :whole, [:instructions])
+  is_as_planned = counters.round_count() == 1
+    and counters.has_tasks(:all)
+    and counters.has_part(:outside)
+    and counters.report_part(:all, :outside).readings.size == 1
+    and reading.coverage.is_complete()
+    and reading.total(:instructions) == :exact(0)
+    and reading.ratio(:instructions, :instructions) == :undefined
+    and reading.per_cycle(:instructions) == :undefined
+    and Work(50, [(:instructions, 100)]).count(:instructions) == 100
+  if not is_as_planned { panic("the plan is wrong") }
+  counters
+}
+
+fn ready_counters() -> Juggler { planned }
+END

@@ -88,6 +88,12 @@ An estimate's bounds suppose only the processor's top speed, so they always hold
 group if you need its exact totals, and read it by itself: a reading that also has a rotated event
 covers only that event's cycles.
 
+You can plan at build time, by keeping a Juggler in a `const` and adding tasks to a copy of it. Stet has
+one limit there. It won't prove or release the program if working that constant out calls a function of
+yours that has a `require`, and that leads to std's `has`, `find` or `sorted`, or prints a report. It
+blames one of this package's claims. Make that a `proved require`, or do that function's work in a
+constant of its own.
+
 events.stet lists the thirty events, the counters that each can use and its top speed.
 
 ## Regions, and many tasks
@@ -285,6 +291,7 @@ truth, beyond a total's bounds. An estimated ratio has no bounds.
 - That two whole runs with the same seed give equal figures, as does a copy that's made partway (8).
 - That a copy keeps its regions, with each task still inside its own, and keeps a task that's ended in
   the original.
+- That a separate program whose Juggler is a constant can be proved and released.
 - That tasks and regions of different Jugglers get different stamps, and are refused.
 - That running, marking, ending, reading and reporting don't panic, except on a foreign or ended task,
   a foreign region or an overflow.

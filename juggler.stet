@@ -477,7 +477,9 @@ fn Juggler.slots_of(self, tasks: Tasks) -> List<Int> {
   match tasks {
     :one(task) => [task.slot]
     :listed(list) => {
-      var slots = list.map(task => Int(task.slot)).sorted()
+      // `sorted` would stop Stet from proving a constant that reads (see test/constant.sh).
+      var slots = list.map(task => Int(task.slot))
+      slots.sort_by_int(slot => slot)
       slots.dedup()
       slots
     }

@@ -2,7 +2,7 @@
 
 part proofs/ledger
 
-import ./events { Event, counter_count }
+import ./events { Event, counter_count, counter_of, is_among }
 import ./history { Cycle, happened, in_round, watched }
 import ./meter { Round, Tally }
 import ./rounds { has_all }
@@ -62,7 +62,7 @@ pub fn Ledger.observed_cycles(self, rounds: [Round], events: [Event]) -> Int {
 
 // How often one of the events happened in those cycles.
 pub fn Ledger.observed_count(self, rounds: [Round], events: [Event], event: Event) -> Int {
-  require @is_for(rounds), events.has(event)
+  require @is_for(rounds), is_among(event, events)
   proved require @has_true_tallies(rounds)
 
   claim result == happened(watched(@past, rounds, events), event)
@@ -71,7 +71,7 @@ pub fn Ledger.observed_count(self, rounds: [Round], events: [Event], event: Even
   for index, round in rounds {
     invariant count == happened(watched(@past, rounds[..index], events), event)
 
-    if has_all(round.assignment, events) and round.assignment.find(event) is some(counter) {
+    if has_all(round.assignment, events) and counter_of(event, round.assignment) is some(counter) {
       count += @tallies[index].counts[counter]
     }
   }

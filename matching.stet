@@ -2,7 +2,7 @@
 
 part proofs/matching
 
-import ./events { Assignment, Counter, Event, counter_count }
+import ./events { Assignment, Counter, Event, counter_count, has_counter }
 
 // Whether each counter has been tried in the search for one augmenting path.
 type Tried = [Bool; counter_count]
@@ -29,7 +29,7 @@ pub fn extended(assignment: Assignment, events: [Event]) -> Assignment? {
       counts(grown, each) == (counts(assignment, each) or events[..at].has(each))
     }
 
-    if grown.has(event) { continue }
+    if has_counter(event, grown) { continue }
     var tried = [false; counter_count]
     if not place(event, edit grown, edit tried) {
       prove every other: Assignment { not is_extension(other, assignment, events) } by {

@@ -4,7 +4,7 @@
 part proofs/report
 
 import unicode
-import ./events { Event }
+import ./events { Event, is_among }
 import ./figures { Total }
 import ./groups { Group }
 import ./history { Cycle, watched }
@@ -53,7 +53,7 @@ fn needs_own_reading(event: Event, ledger: Ledger, rounds: [Round], groups: [Gro
   if ledger.observed_cycles(rounds, [event]) != cycles { return false }
   var is_measured = false
   for group in groups {
-    if not group.events.has(event) { continue }
+    if not is_among(event, group.events) { continue }
     if ledger.observed_cycles(rounds, group.events) == cycles { return false }
     is_measured = true
   }

@@ -5,7 +5,7 @@
 
 part proofs/rounds
 
-import ./events { Assignment, Event, counter_count }
+import ./events { Assignment, Event, counter_count, has_counter }
 import ./groups {
   Group, NeverFits, admit, all_fit_at_once, holds, holds_all, holds_pinned, is_fair_refusal,
 }
@@ -119,7 +119,7 @@ fn with_neediest(round: Assignment, groups: [Group], turns: [Int]) -> Assignment
     takes_more_counters(round, way)
   }
 
-  if not round.has(none) { return none }
+  if round.all(selected => selected is not none) { return none }
   var best: Assignment? = none, fewest = Int.max_value()
   for index, group in groups {
     invariant if best is none { fewest == Int.max_value() }
@@ -155,7 +155,7 @@ fn count_turn(edit turns: [Int], groups: [Group], round: Assignment) {
 pub fn has_all(round: Assignment, events: [Event]) -> Bool {
   claim result == every event in events { matching.counts(round, event) }
 
-  events.all(event => round.has(event))
+  events.all(event => has_counter(event, round))
 }
 
 pub spec fn has_round(rounds: [Assignment], group: Group) -> Bool {

@@ -52,7 +52,7 @@ it with `stet build demo/main.stet -o tmp/demo`, and run `tmp/demo`.
 | `Work(cycles, counts)` | Describes a stretch of execution, with its events spread evenly. It fails with `TooFrequent` if the processor couldn't go that fast. |
 | `add_task()` | Returns a new task, which is only good for this Juggler. |
 | `end_task(task)` | Ends the task and any visits that it has under way, and frees its room for later tasks. What it ran stays in the figures for [all tasks](#regions-and-many-tasks). It takes no simulated cycles. |
-| `has_task(task)` | Says whether a task is this Juggler's, and hasn't ended. The other calls that take a task, even `end_task`, panic if that isn't so. |
+| `has_task(task)` | Says whether a task is this Juggler's, and hasn't ended. The other calls that take a task, even `end_task`, panic if that isn't so, which [can stop a whole server](#sharing-a-juggler-in-a-server). |
 | `run(task, work)` | Switches to the task, runs the work and saves the counts. |
 | `read(task, events)` | Returns a `Reading` of the task so far, over the cycles in which all of those events were on. It fails with `NotMeasured` if they never share a round, so put related events in one group. |
 | `report(task)` | Returns a `Reading` for each group, and prints as a table. If rotated groups keep an event on for the whole run between them, its exact total is added, under the group `any`. |
@@ -176,6 +176,42 @@ Marking takes no simulated cycles and never moves a turn, so it changes no figur
 **A short or rare region may therefore never see some group,** however long its task runs, and that
 group's events are then `:unobserved` there. Read it over more visits or tasks, or pin the group.
 
+## Sharing a Juggler in a server
+**Any late call on an ended task panics, and if requests share the Juggler, that can stop the whole
+program and lose every count.** Stet ends a program on a panic in a shared edit, such as `run`, `enter`,
+`leave` or `end_task`, even inside `tasks.isolated`. A late reading panics too. So wherever a task may
+have ended, as when a timeout and a reply both end it, ask `has_task` first. Ask and act in one `atomic`
+block, so that no other request can end it in between.
+
+```stet
+import perf/juggler { Group, Juggler, Task, Work }
+import tasks
+
+// Write `locked port` if several cores share it.
+shared port Counters = Juggler { add_task, has_task, run, end_task, read_part }
+
+fn end_if_going(request: Task) {
+  atomic Counters {
+    if Counters.has_task(request) { Counters.end_task(request) }
+  }
+}
+
+fn main() {
+  with Counters = Juggler([Group { events: [:instructions], is_pinned: true }]) {
+    request = Counters.add_task()
+    Counters.run(request, Work(100, [(:instructions, 300)]))
+    tasks.map(["timeout", "reply"], _ => tasks.isolated(() => end_if_going(request)))
+    reading = Counters.read_part(:all, :whole, [:instructions])
+    Console.print("{reading.total(:instructions)} instructions")
+  }
+}
+```
+```text
+300 instructions
+```
+
+Guard any other call that may come late in the same way. `has_tasks` asks it of a list.
+
 ## Speed
 A task switch reads each counter once and adds to one record. It never clears or restores a count.
 The end of a turn draws just the next round, so no switch pays for shuffling a whole lap. Nor does it
@@ -291,6 +327,8 @@ truth, beyond a total's bounds. An estimated ratio has no bounds.
 - That two whole runs with the same seed give equal figures, as does a copy that's made partway (8).
 - That a copy keeps its regions, with each task still inside its own, and keeps a task that's ended in
   the original.
+- That requests which share a Juggler can race to end a task if they ask first, as shown above, and that
+  ending it twice without asking stops the program.
 - That a separate program whose Juggler is a constant can be proved and released.
 - That tasks and regions of different Jugglers get different stamps, and are refused.
 - That running, marking, ending, reading and reporting don't panic, except on a foreign or ended task,

@@ -232,7 +232,8 @@ the processor:
 | A region's report for 100,000 tasks, with 10 rounds | 55 ms |
 | Ending a task that entered no region, with 10 rounds | about 100 ns |
 | The same if it entered 2 regions | about 300 ns |
-| The same with 1,000 regions, or with 2 regions and 22,304 rounds | about 0.5 ms |
+| The same with 1,000 regions | about 0.5 ms |
+| The same with 2 regions and 22,304 rounds | about 1.6 ms, or 1 ms on an idle machine |
 | A run of 10^12 cycles, in which a counter wraps 122 million times | 8 s |
 | Planning thirty groups | 0.03 ms |
 | Planning all 26,658 groups that can fit | 3 s |

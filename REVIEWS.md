@@ -1,4 +1,5 @@
 # Reviews
+The owner has settled all four of the questions below, and README.md has the answers.
 
 ## 2027-01-08: after "End a task that has finished" (5ac99d1)
 **No bug found.**

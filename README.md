@@ -91,8 +91,8 @@ covers only that event's cycles.
 You can plan at build time, by keeping a Juggler in a `const` and adding tasks to a copy of it. Stet has
 one limit there. It won't prove or release the program if working that constant out calls a function of
 yours that has a `require`, and that leads to std's `has`, `find` or `sorted`, or prints a report. It
-blames one of this package's claims. Make that a `proved require`, or do that function's work in a
-constant of its own.
+blames one of this package's claims. To get round that, write `proved require` there instead, or do
+that function's work in a constant of its own.
 
 events.stet lists the thirty events, the counters that each can use and its top speed.
 

@@ -274,19 +274,19 @@ Planning:
 Running:
 - Work is charged in full to its own task, and to no other (5). Running it always finishes, and never
   allocates.
-- In each whole lap of a task, every round has exactly one turn (7), so every group is observed for at
+- In each whole lap of a task, every round has exactly one turn, so every group is observed for at
   least a turn (6). No round is off the counters for more than 2 × (`round_count()` − 1) turns in a row.
 - Which round is on in each of a task's cycles depends only on the number of rounds, the turn's
-  length, the seed and how many tasks were added before it (8).
+  length, the seed and how many tasks were added before it (7).
 
 Figures:
 - A reading counts just what happened in the cycles in which all of its events were on the counters,
-  even if they're rotated. Its coverage is how many cycles those were, and how many the task ran (1).
+  even if they're rotated. Its coverage is how many cycles those were, and how many the task ran (1, 2).
 - If a reading covers the whole run, its totals are exact and true, however the counters wrap and the
   tasks are switched. A pinned group that's read by itself always covers the whole run (2).
 - A total or a ratio is called exact only if every cycle was observed. It has no number if the task ran
   and no cycle was observed (4).
-- A ratio is plain `:undefined` just when every cycle was observed and its divisor truly was 0 (13). It's
+- A ratio is plain `:undefined` just when every cycle was observed and its divisor truly was 0 (4). It's
   `:undefined_estimate` just when only some were observed, and the divisor was 0 in those.
 - An estimated total is the count, scaled to the whole run and rounded to the nearest whole number.
   The truth is between its bounds: the count itself, and the count plus the event's top speed in each
@@ -296,16 +296,16 @@ Figures:
 
 Regions, and ending tasks:
 - The rules for figures also hold for any part of any tasks' runs, with each chosen task taken once.
-  The same events can be read there, and a pinned group that's read by itself is still exact (4, 10, 13).
+  The same events can be read there, and a pinned group that's read by itself is still exact (2, 4).
 - Work is charged once to each part that its task is in, and to no other part. The regions' own cycles
   and those outside add up to the whole run's, and so do their observed cycles and their unscaled
-  counts (9).
+  counts (8).
 - Entering and leaving change only that task's regions. They take no cycles and move no turn. Leaving
   fails exactly when the region isn't the innermost, and then changes nothing. `entry_count` is how
   often the chosen tasks entered.
 - Every reading, report and entry count for all tasks is the same just after a task ends as it was
-  just before (11). Ending takes no cycles, and changes no other task.
-- `has_task` stays false for an ended task, whatever calls follow and whatever stamps are drawn (12).
+  just before (9). Ending takes no cycles, and changes no other task.
+- `has_task` stays false for an ended task, whatever calls follow and whatever stamps are drawn (10).
 - A new task reuses free room whenever there is any. That ending a task frees its room, so that memory
   doesn't grow with the ended tasks, is only tested.
 
@@ -314,7 +314,7 @@ events.stet, and that work spreads its events evenly. They don't say how near an
 truth, beyond a total's bounds. An estimated ratio has no bounds.
 
 ## What's checked at run time
-- That a task (5) or a region is this Juggler's own, and that the task hasn't ended (12). One from
+- That a task (5) or a region is this Juggler's own, and that the task hasn't ended (10). One from
   another Juggler gets through only if its random stamp matches, which is one chance in 2^63.
 - That a turn is at least 1 cycle, and that a `Work`'s cycles and counts are from 0 to 2^56. Any other
   number panics, and isn't a failure that you can catch.
@@ -325,7 +325,7 @@ truth, beyond a total's bounds. An estimated ratio has no bounds.
 - That every round is equally likely to get each place in a lap, whatever happened in other laps and
   tasks or with the next seed, and so that a long loop's estimates come near the truth.
 - The figures above for the skew of short runs, with seed 0.
-- That two whole runs with the same seed give equal figures, as does a copy that's made partway (8).
+- That two whole runs with the same seed give equal figures, as does a copy that's made partway (7).
 - That a copy keeps its regions, with each task still inside its own, and keeps a task that's ended in
   the original.
 - That requests which share a Juggler can race to end a task if they ask first, as shown above, and that

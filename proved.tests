@@ -1,14 +1,12 @@
 // The laws are about sessions that succeed, so these show that there are some, with each outcome.
 
-const cache = Group { events: [:l3_reads, :l3_misses] }
-const prefetch = Group { events: [:useful_prefetches] }
-const always = Group { events: [:instructions], is_pinned: true }
+import ./tests/helpers { cache, pinned_instructions, prefetch }
 
 // Task 1 ends within the first turn, and task 0 runs for two.
 fn following(ours: Size) -> Session {
   work = Work(100, [(:instructions, 300), (:l3_reads, 40), (:l3_misses, 10)])
   Session {
-    groups: [cache, prefetch, always],
+    groups: [cache, prefetch, pinned_instructions],
     turn_cycles: 100,
     seed: 0,  // This gives task 1's first turn to the cache.
     slices: [Slice { task: 0, work }, Slice { task: 1, work }, Slice { task: 0, work }],
@@ -25,7 +23,7 @@ test "a task that ends in its first turn has exact figures for that round" {
 test "a task that runs for a lap has seen every group" {
   expect any_total(following(0), cache.events, :l3_misses).0 is :estimate(guess)
     and guess.value == 20
-  expect pinned_total(following(0), always, :instructions) == :exact(600)
+  expect pinned_total(following(0), pinned_instructions, :instructions) == :exact(600)
   expect group_coverage(following(0), prefetch)
     == (Coverage { observed_cycles: 100, task_cycles: 200 }, 2)
 }
@@ -36,16 +34,19 @@ test "a session can have marks, and a pinned group is exact in a part of it" {
     Mark { region: 1, is_entry: true },
     Mark { region: 0, is_entry: false },
   ]
-  expect pinned_total(session, always, :instructions) == :exact(600)
-  expect pinned_part_total(session, :all, :whole, always, :instructions).0 == :exact(900)
-  expect pinned_part_total(session, :all, :outside, always, :instructions).0 == :exact(600)
+  expect pinned_total(session, pinned_instructions, :instructions) == :exact(600)
+  expect pinned_part_total(session, :all, :whole, pinned_instructions, :instructions).0
+    == :exact(900)
+  expect pinned_part_total(session, :all, :outside, pinned_instructions, :instructions).0
+    == :exact(600)
 }
 
 test "a session can end tasks, and a pinned group is still exact for all of them" {
   var session = following(1)
   for edit slice in session.slices { slice.is_last = true }
-  expect pinned_total(session, always, :instructions) == :exact(300)
-  expect pinned_part_total(session, :all, :whole, always, :instructions).0 == :exact(900)
+  expect pinned_total(session, pinned_instructions, :instructions) == :exact(300)
+  expect pinned_part_total(session, :all, :whole, pinned_instructions, :instructions).0
+    == :exact(900)
 }
 
 test "a part's ratio can be undefined, or have a number" {
@@ -57,7 +58,7 @@ test "a part's ratio can be undefined, or have a number" {
 }
 
 test "a run can be broken down by region" {
-  var counters = Juggler([cache, prefetch, always], 100)
+  var counters = Juggler([cache, prefetch, pinned_instructions], 100)
   task = counters.add_task()
   regions = [counters.add_region(), counters.add_region()]
   counters.run(task, Work(200, [(:l3_misses, 2)]))
@@ -72,7 +73,7 @@ test "a run can be broken down by region" {
 }
 
 test "tasks can be ended between two looks at all of them" {
-  var counters = Juggler([cache, prefetch, always], 100)
+  var counters = Juggler([cache, prefetch, pinned_instructions], 100)
   region = counters.add_region()
   tasks = List.filled_by(3, _ => counters.add_task())
   for task in tasks {

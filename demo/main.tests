@@ -1,5 +1,6 @@
 import juggler { Part, Tasks }
 import system { FakeLog, FakeStdout }
+import /tests/helpers { instructions_in, squeezed }
 
 test "the demo measures every event" {
   expect Event.all.all(event => groups.any(group => group.events.has(event)))
@@ -9,7 +10,7 @@ test "the demo shows an exact total, an estimate, a gap and a refusal" {
   var stdout = FakeStdout.new()
   code = with Console = edit stdout, Log = FakeLog.new() { main() }
   expect code == 0
-  lines = stdout.out.utf8_lossy().lines().map(line => line.words().list().join(" "))
+  lines = squeezed(stdout.out.utf8_lossy())
   expect lines.has("solver 278,904,150 2.4960 ~0.3188 ~211,895 211,814 9,306,510 (8.3%)")
   expect lines.has("script 15,808 1.9760 unobserved unobserved 51 0 (0.0%)")
   expect lines.any(line => line.starts_with("Refused: group 0 (l3_misses, useful_prefetches)"))
@@ -65,15 +66,11 @@ test "short tasks give cache figures when they're read together" {
   work = Work(8000, [(:instructions, 16_000), (:l3_reads, 400), (:l3_misses, 100)])
   for _ in 0..1200 { counters.run(counters.add_task(), work) }
 
-  lines = "{counters.report_part(:all, :whole)}".lines().map(line => line.words().list().join(" "))
+  lines = squeezed("{counters.report_part(:all, :whole)}")
   expect lines.has("0 instructions 19,200,000 exact 9,600,000 (100.0%)")
   expect lines.has("7 l3_misses ~120,000 estimate 776,000 (8.0%)")
   cache = counters.read_part(:all, :whole, [:l3_reads, :l3_misses])
   expect "{cache.ratio(:l3_misses, :l3_reads)}" == "~0.2500"
-}
-
-fn instructions_in(counters: Juggler, tasks: Tasks, part: Part) -> juggler.Total {
-  counters.read_part(tasks, part, [:instructions]).total(:instructions)
 }
 
 test "a task stays in its region while it's switched out, and no other task is charged to it" {

@@ -3,25 +3,7 @@
 import juggler { Estimate, Group, Juggler, NotInnermost, Part, Region, Task, Tasks, Total, Work }
 import sim
 import tasks { StopReport }
-
-// The two rotated groups both need counter 3, so they take turns.
-fn two_rounds(seed: Int) -> Juggler {
-  groups = [
-    Group { events: [:instructions], is_pinned: true },
-    Group { events: [:l3_misses] },
-    Group { events: [:useful_prefetches] },
-  ]
-
-  Juggler(groups, 100, seed)
-}
-
-fn cycles_in(counters: Juggler, chosen: Tasks, part: Part) -> Int {
-  counters.read_part(chosen, part, []).coverage.task_cycles
-}
-
-fn instructions_in(counters: Juggler, chosen: Tasks, part: Part) -> Total {
-  counters.read_part(chosen, part, [:instructions]).total(:instructions)
-}
+import ./helpers { cycles_in, instructions_in, two_rounds }
 
 fn expect_nothing_ran(counters: Juggler, chosen: Tasks) {
   expect cycles_in(counters, chosen, :whole) == 0

@@ -1,25 +1,10 @@
 import juggler {
   Coverage, Estimate, Event, Group, Juggler, NeverFits, NotInReading, NotMeasured, Work,
 }
-
-// The two rotated groups both need counter 3, so they take turns.
-fn three_groups() -> List<Group> {
-  [
-    Group { events: [:instructions], is_pinned: true },
-    Group { events: [:l3_reads, :l3_misses] },
-    Group { events: [:instructions, :useful_prefetches] },
-  ]
-}
-
-// With this seed, the first task takes two rounds in order for its first two laps.
-const in_order = 2
-
-fn steady(cycles: Size) -> Work {
-  Work(cycles, [(:instructions, 3 * cycles), (:l3_reads, cycles / 10), (:l3_misses, cycles / 50)])
-}
+import ./helpers { in_order, overlapping, steady }
 
 test "a pinned event is exact across wraps and task switches" {
-  var counters = Juggler(three_groups())
+  var counters = Juggler(overlapping)
   busy = counters.add_task()
   quiet = counters.add_task()
   for _ in 0..100 {
@@ -32,7 +17,7 @@ test "a pinned event is exact across wraps and task switches" {
 }
 
 test "a rotated group is scaled, and says how long it was observed" {
-  var counters = Juggler(three_groups(), turn_cycles: 1000)
+  var counters = Juggler(overlapping, turn_cycles: 1000)
   task = counters.add_task()
   counters.run(task, steady(10_000))
   cache = counters.read(task, [:l3_reads, :l3_misses])
@@ -45,7 +30,7 @@ test "a rotated group is scaled, and says how long it was observed" {
 }
 
 test "a task that ends in its first turn has some exact figures, and some that are unobserved" {
-  var counters = Juggler(three_groups(), turn_cycles: 1000, seed: in_order)
+  var counters = Juggler(overlapping, turn_cycles: 1000, seed: in_order)
   task = counters.add_task()
   counters.run(task, steady(1000))
   expect counters.read(task, [:l3_misses]).total(:l3_misses) == :exact(20)
@@ -53,7 +38,7 @@ test "a task that ends in its first turn has some exact figures, and some that a
 }
 
 test "a burst while a group is off is missed by its estimate, but not by its bounds" {
-  var counters = Juggler(three_groups(), turn_cycles: 1000, seed: in_order)
+  var counters = Juggler(overlapping, turn_cycles: 1000, seed: in_order)
   task = counters.add_task()
   counters.run(task, Work(1000, []))
   counters.run(task, Work(1000, [(:l3_misses, 1000)]))
@@ -62,7 +47,7 @@ test "a burst while a group is off is missed by its estimate, but not by its bou
 }
 
 test "there's no figure for what wasn't measured together" {
-  var counters = Juggler(three_groups())
+  var counters = Juggler(overlapping)
   task = counters.add_task()
   counters.run(task, steady(100_000))
   expect counters.read(task, [:l3_misses, :useful_prefetches]) fails NotMeasured { .. }
@@ -74,19 +59,19 @@ test "there's no figure for what wasn't measured together" {
 
 test "a group that can never fit is refused at the start" {
   expect Juggler(
-    three_groups() + [Group { events: [:return_misses, :icache_misses] }]
+    overlapping + [Group { events: [:return_misses, :icache_misses] }]
   ) fails NeverFits { index: 3, reason: :by_itself, .. }
 }
 
 test "work of no cycles changes nothing" {
-  var counters = Juggler(three_groups())
+  var counters = Juggler(overlapping)
   task = counters.add_task()
   counters.run(task, Work(0, []))
   expect counters.read(task, [:useful_prefetches]).total(:useful_prefetches) == :exact(0)
 }
 
 test "a report marks its estimates, and says how long each figure was observed" {
-  var counters = Juggler(three_groups(), turn_cycles: 1000, seed: in_order)
+  var counters = Juggler(overlapping, turn_cycles: 1000, seed: in_order)
   task = counters.add_task()
   counters.run(task, steady(3000))
   expect "{counters.report(task)}".lines() == [
@@ -179,7 +164,7 @@ test "each of many rounds gets its own turn, and its own counts" {
 }
 
 test "a pinned event that's read with rotated ones keeps to their cycles" {
-  var counters = Juggler(three_groups(), turn_cycles: 1000, seed: in_order)
+  var counters = Juggler(overlapping, turn_cycles: 1000, seed: in_order)
   task = counters.add_task()
   mixed = [Event.instructions, :useful_prefetches]
   counters.run(task, Work(1000, [(:instructions, 3000)]))
@@ -193,7 +178,7 @@ test "a pinned event that's read with rotated ones keeps to their cycles" {
 
 // The tolerance is five standard deviations.
 test "events that happen once in each lap are seen by every group" {
-  var counters = Juggler(three_groups(), turn_cycles: 1000)
+  var counters = Juggler(overlapping, turn_cycles: 1000)
   task = counters.add_task()
   lap = Work(2000, [(:l3_reads, 1), (:l3_misses, 1), (:useful_prefetches, 1)])
   for _ in 0..500 { counters.run(task, lap) }

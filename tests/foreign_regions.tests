@@ -3,10 +3,9 @@
 import juggler { Group, Juggler, Region, Task }
 import sim
 import tasks { StopReport }
+import ./helpers { one_group }
 
 type Call = enter | leave | entry_count | read | report
-
-fn one_group() -> Juggler { Juggler([Group { events: [:instructions] }]) }
 
 fn panics(call: Call, counters: Juggler, task: Task, region: Region) -> Bool {
   tasks.isolated(() => {

@@ -3,10 +3,9 @@
 import juggler { Group, Juggler, Task, Work }
 import sim
 import tasks { StopReport }
+import ./helpers { one_group }
 
 type Call = run | read | report
-
-fn one_group() -> Juggler { Juggler([Group { events: [:instructions] }]) }
 
 fn panics(call: Call, counters: Juggler, task: Task) -> Bool {
   tasks.isolated(() => {

@@ -2,8 +2,7 @@
 
 import juggler { Event, Group, Juggler, Reading, Work }
 import random
-
-fn words_of(table: Str) -> List<Text> { table.lines().map(line => line.words().list().join(" ")) }
+import ./helpers { squeezed }
 
 fn line_for(group: Str, reading: Reading, event: Event) -> Text {
   figure = match reading.total(event) {
@@ -38,7 +37,7 @@ test "a report prints each group's figures, and then the exact total that they s
       expected.push(line_for("any", counters.read(task, [common]), common))
     }
 
-    expect words_of("{counters.report(task)}") == expected
+    expect squeezed("{counters.report(task)}") == expected
 
     cycles = rng.below(6 * turn_cycles)
     counters.run(task, Work(cycles, Event.all.map(event => (event, Size(rng.below(cycles + 1))))))
@@ -57,7 +56,7 @@ test "a long run's report keeps its exact totals, in the data sheet's order" {
 
   task = counters.add_task()
   counters.run(task, Work(3_000_000_000, [(:instructions, 9_000_000_003), (:branches, 6)]))
-  expect words_of("{counters.report(task)}") == [
+  expect squeezed("{counters.report(task)}") == [
     "group event total figure cycles observed",
     "0 branches ~6 estimate 2,000,000,000 (66.6%)",
     "0 instructions ~9,000,000,003 estimate 2,000,000,000 (66.6%)",

@@ -1,19 +1,7 @@
 // Ratios whose divisor was 0, for certain or only while it was observed.
 
 import juggler { Group, Juggler, Part, Ratio, Reading, Tasks, Work }
-
-const cache = Group { events: [:l3_reads, :l3_misses] }
-
-// The first task's first turn goes to the cache with seed 2, and to the prefetches with seed 0.
-fn two_rounds(seed: Int) -> Juggler {
-  groups = [
-    Group { events: [:instructions], is_pinned: true },
-    cache,
-    Group { events: [:useful_prefetches] },
-  ]
-
-  Juggler(groups, 100, seed)
-}
+import ./helpers { cache, two_rounds }
 
 fn idle(cycles: Size) -> Work { Work(cycles, []) }
 
@@ -23,7 +11,7 @@ fn miss_rate(reading: Reading) -> Ratio { reading.ratio(:l3_misses, :l3_reads) }
 
 test "a task whose reads all went unobserved isn't said to have made none" {
   (seed, reads, misses, rate) = each((0, "~0", "~0", "~undefined"), (2, "~200", "~100", "~0.5000"))
-  var counters = two_rounds(seed)
+  var counters = two_rounds(seed, cache)
   task = counters.add_task()
   counters.run(task, half_missed())
   counters.run(task, idle(100))
@@ -34,7 +22,7 @@ test "a task whose reads all went unobserved isn't said to have made none" {
 }
 
 test "a divisor of 0 in some of the cycles is a guess, whatever the dividend" (seed: Int) {
-  var counters = two_rounds(seed)
+  var counters = two_rounds(seed, cache)
   task = counters.add_task()
   counters.run(task, Work(200, [(:l3_misses, 100)]))
   reading = counters.read(task, cache.events)
@@ -44,7 +32,7 @@ test "a divisor of 0 in some of the cycles is a guess, whatever the dividend" (s
 }
 
 test "a ratio is plain undefined until one cycle is missed" {
-  var counters = two_rounds(2)
+  var counters = two_rounds(2, cache)
   task = counters.add_task()
   fresh = counters.read(task, cache.events)
   expect miss_rate(fresh) == :undefined and fresh.per_cycle(:l3_reads) == :undefined
@@ -59,7 +47,7 @@ test "a ratio is plain undefined until one cycle is missed" {
 }
 
 test "a ratio with no observed cycle is unobserved" {
-  var counters = two_rounds(0)
+  var counters = two_rounds(0, cache)
   task = counters.add_task()
   counters.run(task, idle(100))
   expect miss_rate(counters.read(task, cache.events)) == :unobserved
@@ -70,7 +58,7 @@ fn miss_rates(counters: Juggler, tasks: Tasks, parts: [Part]) -> List<Text> {
 }
 
 test "each part's ratio goes by its own cycles, even after its task has ended" {
-  var counters = two_rounds(2)
+  var counters = two_rounds(2, cache)
   task = counters.add_task()
   (a, b) = (counters.add_region(), counters.add_region())
   for (region, work) in [(a, idle(100)), (b, half_missed())] {

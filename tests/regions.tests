@@ -3,27 +3,13 @@
 import juggler {
   Coverage, Estimate, Event, Group, Juggler, NotInnermost, NotMeasured, Part, Tasks, Work,
 }
-
-// The two rotated groups both need counter 3, so they take turns.
-fn two_rounds(seed: Int) -> Juggler {
-  groups = [
-    Group { events: [:instructions], is_pinned: true },
-    Group { events: [:l3_misses] },
-    Group { events: [:useful_prefetches] },
-  ]
-
-  Juggler(groups, 100, seed)
-}
+import ./helpers { cycles_in, instructions_in, two_rounds }
 
 const rotated = [Event.l3_misses, :useful_prefetches]
 
-fn cycles_in(counters: Juggler, tasks: Tasks, part: Part) -> Int {
-  counters.read_part(tasks, part, []).coverage.task_cycles
-}
-
 // The cycles, the instructions, and l3_misses' total, count and observed cycles.
 fn row(counters: Juggler, tasks: Tasks, part: Part) -> Text {
-  instructions = counters.read_part(tasks, part, [:instructions]).total(:instructions)
+  instructions = instructions_in(counters, tasks, part)
   cache = counters.read_part(tasks, part, [:l3_misses])
   seen = "{cache.counts[0].observed} in {cache.coverage.observed_cycles}"
   "{cache.coverage.task_cycles} | {instructions} | {cache.total(:l3_misses)} | {seen}"

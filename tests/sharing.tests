@@ -3,6 +3,7 @@
 import cores
 import juggler { Group, Juggler, Task, Total, Work }
 import tasks
+import ./helpers { pinned_instructions }
 
 locked port Counters = Juggler { add_task, has_task, run, end_task, read_part }
 
@@ -21,16 +22,12 @@ fn end_if_going(request: Task) {
   }
 }
 
-fn pinned_only() -> Juggler {
-  Juggler([Group { events: [:instructions], is_pinned: true }])
-}
-
 fn all_instructions() -> Total {
   Counters.read_part(:all, :whole, [:instructions]).total(:instructions)
 }
 
 test "a timeout and a reply can both try to end a request" {
-  simulate(only: [], () => with Counters = pinned_only() {
+  simulate(only: [], () => with Counters = Juggler([pinned_instructions]) {
     request = Counters.add_task()
     Counters.run(request, Work(100, [(:instructions, 300)]))
     cores.map(["timeout", "reply"], _ => tasks.isolated(() => end_if_going(request)))
@@ -40,7 +37,7 @@ test "a timeout and a reply can both try to end a request" {
 
 test "work that comes as a request ends is counted in full or not at all" {
   (late, little) = (Work(100, [(:instructions, 300)]), Work(10, [(:instructions, 7)]))
-  simulate(only: [], () => with Counters = pinned_only() {
+  simulate(only: [], () => with Counters = Juggler([pinned_instructions]) {
     (request, other) = (Counters.add_task(), Counters.add_task())
     ran = cores.map(["work", "timeout", "reply", "other"], caller => match caller {
       "work" => run_if_going(request, late)

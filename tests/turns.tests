@@ -2,9 +2,10 @@
 
 import juggler { Coverage, Event, Group, Juggler, Task, Total, Work }
 import random
+import ./helpers { misses, prefetch }
 
 // Both need counter 3, so they take turns.
-const rivals: List<Group> = [Group { events: [:l3_misses] }, Group { events: [:useful_prefetches] }]
+const rivals: List<Group> = [misses, prefetch]
 
 // With turns of 100 cycles, this loop lasts just one lap of the rivals.
 fn busy_then_idle() -> List<Work> {
@@ -180,9 +181,9 @@ fn figures_of_loop(take counters: Juggler) -> List<(Coverage, Total)> {
 }
 
 test "another seed gives another estimate, from as many cycles" {
-  misses = List.filled_by(10, at => figures_of_loop(Juggler(rivals, 100, seed: at + 1))[0])
-  expect misses.all(((coverage, _)) => coverage == misses[0].0)
-  expect misses.any(((_, total)) => total != misses[0].1)
+  figures = List.filled_by(10, at => figures_of_loop(Juggler(rivals, 100, seed: at + 1))[0])
+  expect figures.all(((coverage, _)) => coverage == figures[0].0)
+  expect figures.any(((_, total)) => total != figures[0].1)
 }
 
 test "the seed is 0 unless it's given" {

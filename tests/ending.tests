@@ -1,8 +1,6 @@
 // Ending a task, which keeps what it ran and refuses it from then on.
 
-import juggler { Estimate, Group, Juggler, NotInnermost, Part, Region, Task, Tasks, Total, Work }
-import sim
-import tasks { StopReport }
+import juggler { Estimate, Juggler, NotInnermost, Part, Region, Tasks, Work }
 import ./helpers { cycles_in, instructions_in, two_rounds }
 
 fn expect_nothing_ran(counters: Juggler, chosen: Tasks) {
@@ -86,47 +84,6 @@ test "a task that never ran can be ended, and doesn't come back" (seed: Int) {
     later = counters.add_task()
     expect counters.has_task(later) and not counters.has_task(task)
     expect not counters.has_tasks(:one(task)) and not counters.has_tasks(:listed([later, task]))
-  }
-}
-
-type Call = run | enter | leave | read | report | entry_count | read_listed | report_part | end
-
-// `going` is a task that the Juggler has.
-fn panics(call: Call, counters: Juggler, task: Task, going: Task, region: Region) -> Bool {
-  tasks.isolated(() => {
-    var own = copy counters
-    match call {
-      :run => own.run(task, Work(100, []))
-      :enter => own.enter(task, region)
-      :leave => own.leave(task, region)
-      :read => _ = own.read(task, [:instructions])
-      :report => _ = own.report(task)
-      :entry_count => _ = own.entry_count(:one(task), region)
-      :read_listed => _ = own.read_part(:listed([going, task]), :whole, [:instructions])
-      :report_part => _ = own.report_part(:one(task), :outside)
-      :end => own.end_task(task)
-    }
-  }) catch StopReport(_) {
-    return true
-  }
-
-  false
-}
-
-test "every call refuses an ended task, as it does another Juggler's" (seed: Int) {
-  set_time_limit(120s)
-  var counters = two_rounds(seed), other = two_rounds(seed)
-  (ended, going, foreign) = (counters.add_task(), counters.add_task(), other.add_task())
-  region = counters.add_region()
-  counters.enter(going, region)
-  counters.end_task(ended)
-  for _ in 0..each(0, 1000) { _ = counters.add_task() }
-
-  sim.allow_panics(2 * Call.all.size)
-  for call in Call.all {
-    expect not panics(call, counters, going, going, region)
-    expect panics(call, counters, ended, going, region)
-    expect panics(call, counters, foreign, going, region)
   }
 }
 

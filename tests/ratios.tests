@@ -1,6 +1,6 @@
 // Ratios whose divisor was 0, for certain or only while it was observed.
 
-import juggler { Group, Juggler, Part, Ratio, Reading, Tasks, Work }
+import juggler { Juggler, Part, Ratio, Reading, Tasks, Work }
 import ./helpers { cache, two_rounds }
 
 fn idle(cycles: Size) -> Work { Work(cycles, []) }

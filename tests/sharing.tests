@@ -1,7 +1,7 @@
 // Requests that share one Juggler, in the way that README.md shows.
 
 import cores
-import juggler { Group, Juggler, Task, Total, Work }
+import juggler { Juggler, Task, Total, Work }
 import tasks
 import ./helpers { pinned_instructions }
 

@@ -1,8 +1,46 @@
-// What a reading holds is proved. These test that the printed report says the same.
+// What a reading holds is proved. These test that printed reports and ratios say the same, and what
+// the failures' messages are.
 
-import juggler { Event, Group, Juggler, Reading, Work }
+import juggler { Event, Group, Juggler, NotInReading, NotMeasured, Reading, TooFrequent, Work }
 import random
-import ./helpers { squeezed }
+import ./helpers { in_order, overlapping, squeezed, steady, two_rounds }
+
+test "a report marks its estimates, and says how long each figure was observed" {
+  var counters = Juggler(overlapping, turn_cycles: 1000, seed: in_order)
+  task = counters.add_task()
+  counters.run(task, steady(3000))
+  expect "{counters.report(task)}".lines() == [
+    "group  event               total  figure    cycles observed",
+    "    0  instructions        9,000  exact      3,000 (100.0%)",
+    "    1  l3_reads             ~300  estimate    2,000 (66.6%)",
+    "    1  l3_misses             ~60  estimate    2,000 (66.6%)",
+    "    2  instructions       ~9,000  estimate    1,000 (33.3%)",
+    "    2  useful_prefetches      ~0  estimate    1,000 (33.3%)",
+  ]
+}
+
+test "an event that rotated groups keep on between them is reported exactly" {
+  var counters = Juggler(
+    [
+      Group { events: [:instructions, :l3_misses] },
+      Group { events: [:instructions, :useful_prefetches] },
+    ],
+    turn_cycles: 1000,
+    seed: in_order,
+  )
+
+  task = counters.add_task()
+  counters.run(task, Work(1000, [(:instructions, 100)]))
+  counters.run(task, Work(1000, [(:instructions, 300)]))
+  expect "{counters.report(task)}".lines() == [
+    "group  event              total  figure    cycles observed",
+    "    0  instructions        ~200  estimate    1,000 (50.0%)",
+    "    0  l3_misses             ~0  estimate    1,000 (50.0%)",
+    "    1  instructions        ~600  estimate    1,000 (50.0%)",
+    "    1  useful_prefetches     ~0  estimate    1,000 (50.0%)",
+    "  any  instructions         400  exact      2,000 (100.0%)",
+  ]
+}
 
 fn line_for(group: Str, reading: Reading, event: Event) -> Text {
   figure = match reading.total(event) {
@@ -85,4 +123,24 @@ test "a rare event's rate doesn't print like that of one that never happened" {
   expect "{reading.ratio(:page_walks, :loads)}" == "0.0000"
   expect "{reading.ratio(:l3_misses, :loads)}" == "0.0000200"
   expect "{reading.per_cycle(:l3_misses)}" == "0.0000400"
+}
+
+test "a failure's message names its events" {
+  expect "{NotMeasured { events: [:loads, :divides] }}" == "not measured together: loads, divides"
+  expect "{NotInReading { event: :loads }}" == "the reading doesn't include loads"
+  expect "{TooFrequent { event: :loads }}"
+    == "the work has too many loads: the most is 2 in a cycle"
+}
+
+test "a refusal to leave names both regions" {
+  var counters = two_rounds(0), messages = List<Text>()
+  task = counters.add_task()
+  (a, b) = (counters.add_region(), counters.add_region())
+  counters.leave(task, b) catch refused { messages.push("{refused}") }
+  counters.enter(task, a)
+  counters.leave(task, b) catch refused { messages.push("{refused}") }
+  expect messages == [
+    "can't leave region 1: the task isn't in any region",
+    "can't leave region 1: the task's innermost is region 0",
+  ]
 }

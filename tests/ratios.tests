@@ -1,6 +1,7 @@
-// Ratios whose divisor was 0, for certain or only while it was observed.
+// Ratios at their edges: a divisor of 0, for certain or only while it was observed, and large
+// counts.
 
-import juggler { Juggler, Part, Ratio, Reading, Tasks, Work }
+import juggler { Group, Juggler, Part, Ratio, Reading, Tasks, Work }
 import ./helpers { cache, two_rounds }
 
 fn idle(cycles: Size) -> Work { Work(cycles, []) }
@@ -72,4 +73,14 @@ test "each part's ratio goes by its own cycles, even after its task has ended" {
   expect miss_rates(counters, :one(task), parts) == expected
   counters.end_task(task)
   expect miss_rates(counters, :all, parts) == expected
+}
+
+test "ratios are right for counts that have outgrown 32 bits" {
+  var counters = Juggler([Group { events: [:micro_ops, :instructions] }], turn_cycles: 1 << 40)
+  task = counters.add_task()
+  counters.run(task, Work(1 << 33, [(:micro_ops, 5 << 33), (:instructions, 2 << 33)]))
+  reading = counters.read(task, [:micro_ops, :instructions])
+  expect reading.ratio(:micro_ops, :instructions) == :exact(2.5)
+  expect reading.ratio(:instructions, :micro_ops) == :exact(0.4)
+  expect reading.per_cycle(:micro_ops) == :exact(5.0)
 }

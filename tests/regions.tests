@@ -3,7 +3,8 @@
 import juggler {
   Coverage, Estimate, Event, Group, Juggler, NotInnermost, NotMeasured, Part, Tasks, Work,
 }
-import ./helpers { cycles_in, instructions_in, two_rounds }
+import /demo/main as demo
+import ./helpers { cycles_in, instructions_in, squeezed, two_rounds }
 
 const rotated = [Event.l3_misses, :useful_prefetches]
 
@@ -24,19 +25,6 @@ test "a task can leave only its own innermost region" {
   expect counters.leave(task, b) fails NotInnermost { innermost: some(_), .. }
   for region in [a, b, a] { counters.leave(task, region) }
   expect counters.leave(task, a) fails NotInnermost { innermost: none, .. }
-}
-
-test "a refusal to leave names both regions" {
-  var counters = two_rounds(0), messages = List<Text>()
-  task = counters.add_task()
-  (a, b) = (counters.add_region(), counters.add_region())
-  counters.leave(task, b) catch refused { messages.push("{refused}") }
-  counters.enter(task, a)
-  counters.leave(task, b) catch refused { messages.push("{refused}") }
-  expect messages == [
-    "can't leave region 1: the task isn't in any region",
-    "can't leave region 1: the task's innermost is region 0",
-  ]
 }
 
 test "entries are added up over the chosen tasks, each taken once" {
@@ -104,6 +92,28 @@ test "a recursive visit counts each cycle once, even while it's under way" (seed
   expect counters.leave(task, a) fails NotInnermost { .. }
 }
 
+test "a task stays in its region while it's switched out, and no other task is charged to it" {
+  var counters = Juggler(demo.groups)
+  (first, second) = (counters.add_task(), counters.add_task())
+  a = counters.add_region()
+  counters.enter(first, a)
+  for _ in 0..1000 {
+    counters.run(first, Work(100_000, [(:instructions, 400_000)]))
+    counters.run(second, Work(70_000, [(:instructions, 70_000)]))
+  }
+
+  for tasks in [Tasks.all, :listed([first, second, first])] {
+    expect instructions_in(counters, tasks, :in_all(a)) == :exact(400_000_000)
+    expect instructions_in(counters, tasks, :outside) == :exact(70_000_000)
+    expect instructions_in(counters, tasks, :whole) == :exact(470_000_000)
+  }
+
+  expect instructions_in(counters, :one(second), :in_all(a)) == :exact(0)
+  for part in [Part.whole, :in_all(a), :own(a), :outside] {
+    expect instructions_in(counters, :listed([]), part) == :exact(0)
+  }
+}
+
 test "a short region misses a group, and one that's never entered has exact zeros" (seed: Int) {
   var counters = two_rounds(seed)
   task = counters.add_task()
@@ -140,6 +150,18 @@ test "the counts of several tasks are pooled, and then scaled once" (seed: Int) 
   one = counters.read_part(:all, :whole, [missed])
   expect one.coverage == Coverage { observed_cycles: 100, task_cycles: 300 }
   expect one.total(missed) == :estimate(Estimate { value: 150, at_least: 50, at_most: 250 })
+}
+
+test "short tasks give cache figures when they're read together" {
+  var counters = Juggler(demo.groups)
+  work = Work(8000, [(:instructions, 16_000), (:l3_reads, 400), (:l3_misses, 100)])
+  for _ in 0..1200 { counters.run(counters.add_task(), work) }
+
+  lines = squeezed("{counters.report_part(:all, :whole)}")
+  expect lines.has("0 instructions 19,200,000 exact 9,600,000 (100.0%)")
+  expect lines.has("7 l3_misses ~120,000 estimate 776,000 (8.0%)")
+  cache = counters.read_part(:all, :whole, [:l3_reads, :l3_misses])
+  expect "{cache.ratio(:l3_misses, :l3_reads)}" == "~0.2500"
 }
 
 test "a report's lines for the group `any` go by the chosen cycles" (seed: Int) {

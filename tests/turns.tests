@@ -2,7 +2,8 @@
 
 import juggler { Coverage, Event, Group, Juggler, Task, Total, Work }
 import random
-import ./helpers { misses, prefetch }
+import /demo/main as demo
+import ./helpers { misses, overlapping, prefetch }
 
 // Both need counter 3, so they take turns.
 const rivals: List<Group> = [misses, prefetch]
@@ -198,4 +199,84 @@ test "groups that aren't rotated are exact with any seed" (seed: Int) {
   reading = counters.read(task, events)
   expect reading.total(:instructions) == :exact(3_000_000)
   expect reading.total(:branches) == :exact(200_000)
+}
+
+test "each of many rounds gets its own turn, and its own counts" {
+  // Each group takes all four counters, so it's alone in its round.
+  var groups = List<Group>()
+  for first in [Event.return_misses, :icache_misses, :itlb_misses, :fetch_stalls, :atomics] {
+    for second in [Event.divides, :calls, :float_ops, :vector_ops] {
+      for third in [Event.page_walks, :l2_misses, :dtlb_misses, :loads] {
+        groups.push(Group { events: [first, second, third, :l3_misses] })
+      }
+    }
+  }
+
+  var counters = Juggler(groups, turn_cycles: 100)
+  task = counters.add_task()
+  for turn in 0..80 { counters.run(task, Work(100, [(:l3_misses, turn)])) }
+  readings = groups.map(group => counters.read(task, group.events))
+  expect counters.round_count() == 80
+  expect readings.all(reading => reading.coverage.observed_cycles == 100)
+  expect readings.map(reading => reading.counts[3].observed).sorted()
+    == List.filled_by(80, turn => turn)
+}
+
+// The tolerance is five standard deviations.
+test "events that happen once in each lap are seen by every group" {
+  var counters = Juggler(overlapping, turn_cycles: 1000)
+  task = counters.add_task()
+  lap = Work(2000, [(:l3_reads, 1), (:l3_misses, 1), (:useful_prefetches, 1)])
+  for _ in 0..500 { counters.run(task, lap) }
+  cache = counters.read(task, [:l3_reads, :l3_misses])
+  expect cache.ratio(:l3_misses, :l3_reads) == :estimate(1.0)
+  for event in [Event.l3_misses, :useful_prefetches] {
+    expect counters.read(task, [event]).total(event) is :estimate(guess)
+      and (guess.value - 500).abs() <= 112
+  }
+}
+
+test "a burst of cache misses that comes every lap or two is estimated well" {
+  (quiet_cycles, observed_cycles) = each((110_084, 100_070_000), (230_168, 200_140_000))
+  var counters = Juggler(demo.groups)
+  task = counters.add_task()
+  burst = Work(10_000, [(:l3_misses, 5000)])
+  quiet = Work(quiet_cycles, [(:l3_misses, 50)])
+  for _ in 0..10_000 {
+    counters.run(task, burst)
+    counters.run(task, quiet)
+  }
+
+  truth = 50_500_000
+  reading = counters.read(task, [:l3_misses])
+  expect counters.round_count() == 12
+  expect reading.coverage.observed_cycles == observed_cycles
+  expect reading.total(:l3_misses) is :estimate(guess)
+    and (guess.value - truth).abs() <= truth * 15 / 100
+}
+
+test "tasks that are shorter than a turn see every group between them" {
+  var counters = Juggler(demo.groups)
+  tasks = List.filled_by(1200, _ => counters.add_task())
+  work = Work(8000, [(:instructions, 16_000)])
+  for task in tasks {
+    counters.run(task, work)
+    expect counters.read(task, [:instructions]).total(:instructions) == :exact(16_000)
+  }
+
+  for group in demo.groups {
+    var observers = 0
+    for task in tasks {
+      reading = counters.read(task, group.events)
+      is_observed = reading.coverage.observed_cycles > 0
+      observers += Int(is_observed)
+      for event in group.events {
+        expect reading.total(event)
+          == if is_observed { :exact(work.count(event)) } else { :unobserved }
+      }
+    }
+
+    expect observers >= 60
+    if group.events == [:l3_reads, :l3_misses] { expect observers <= 140 }
+  }
 }

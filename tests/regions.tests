@@ -114,6 +114,37 @@ test "a task stays in its region while it's switched out, and no other task is c
   }
 }
 
+test "putting each piece of work in a region changes no figure, and the region has them all" {
+  var marked = Juggler([
+    helpers.pinned_instructions,
+    Group { events: [:branches, :branch_misses] },
+    helpers.cache,
+  ])
+
+  (editor, region, backup) = (marked.add_task(), marked.add_region(), marked.add_task())
+  var unmarked = copy marked
+  typing = Work(50_000, [(:instructions, 90_000), (:branches, 12_000), (:branch_misses, 600)])
+  copying = Work(80_000, [(:instructions, 30_000), (:l3_reads, 4000), (:l3_misses, 3000)])
+  for _ in 0..100 {
+    for (task, work) in [(editor, typing), (backup, copying)] {
+      unmarked.run(task, work)
+      marked.enter(task, region)
+      marked.run(task, work)
+      marked.leave(task, region)
+    }
+  }
+
+  for task in [editor, backup] {
+    report = "{unmarked.report(task)}"
+    expect "{marked.report(task)}" == report
+    expect "{marked.report_part(:one(task), :in_all(region))}" == report
+    expect "{marked.report_part(:one(task), :own(region))}" == report
+  }
+
+  expect "{marked.read(backup, [:l3_reads, :l3_misses]).ratio(:l3_misses, :l3_reads)}" == "~0.7500"
+  expect marked.entry_count(:all, region) == 200
+}
+
 test "a short region misses a group, and one that's never entered has exact zeros" (seed: Int) {
   var counters = two_rounds(seed)
   task = counters.add_task()

@@ -16,6 +16,11 @@ test "an event that's listed twice is added up" {
   expect Work(10, [(:stores, 5), (:stores, 6)]) fails TooFrequent { event: :stores }
 }
 
+test "work is refused for the first event in its list to pass its top speed" {
+  expect Work(10, [(:stores, 6), (:calls, 11), (:stores, 5)]) fails TooFrequent { event: :calls }
+  expect Work(10, [(:stores, 6), (:stores, 5), (:calls, 11)]) fails TooFrequent { event: :stores }
+}
+
 test "the longest work doesn't overflow" {
   work = Work(1 << 56, List.filled(8, (Event.micro_ops, Size(1 << 56))))
   expect work.count_before(:micro_ops, (1 << 56) - 1) == (1 << 59) - 8

@@ -16,6 +16,12 @@ pub const overlapping: List<Group> = [
   Group { events: [:instructions, :useful_prefetches] },
 ]
 
+// These two take turns, and keep instructions on between them.
+pub const relay: List<Group> = [
+  Group { events: [:instructions, :l3_misses] },
+  Group { events: [:instructions, :useful_prefetches] },
+]
+
 // With this seed, the first task takes two rounds in order for its first two laps.
 pub const in_order = 2
 

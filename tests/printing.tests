@@ -3,7 +3,7 @@
 
 import juggler { Event, Group, Juggler, NotInReading, NotMeasured, Reading, TooFrequent, Work }
 import random
-import ./helpers { in_order, overlapping, squeezed, steady, two_rounds }
+import ./helpers { in_order, overlapping, relay, squeezed, steady, two_rounds }
 
 test "a report marks its estimates, and says how long each figure was observed" {
   var counters = Juggler(overlapping, turn_cycles: 1000, seed: in_order)
@@ -20,15 +20,7 @@ test "a report marks its estimates, and says how long each figure was observed" 
 }
 
 test "an event that rotated groups keep on between them is reported exactly" {
-  var counters = Juggler(
-    [
-      Group { events: [:instructions, :l3_misses] },
-      Group { events: [:instructions, :useful_prefetches] },
-    ],
-    turn_cycles: 1000,
-    seed: in_order,
-  )
-
+  var counters = Juggler(relay, turn_cycles: 1000, seed: in_order)
   task = counters.add_task()
   counters.run(task, Work(1000, [(:instructions, 100)]))
   counters.run(task, Work(1000, [(:instructions, 300)]))
@@ -40,6 +32,28 @@ test "an event that rotated groups keep on between them is reported exactly" {
     "    1  useful_prefetches     ~0  estimate    1,000 (50.0%)",
     "  any  instructions         400  exact      2,000 (100.0%)",
   ]
+}
+
+test "a report for all tasks can have an exact total that neither task's own has" {
+  var counters = Juggler(relay, turn_cycles: 100, seed: 0)
+  tasks = [counters.add_task(), counters.add_task()]
+  for at, instructions in [100, 300] {
+    counters.run(tasks[at], Work(100, [(:instructions, instructions)]))
+    expect not squeezed("{counters.report(tasks[at])}").any(line => line.starts_with("any"))
+  }
+
+  expected: List<Text> = [
+    "group event total figure cycles observed",
+    "0 instructions ~600 estimate 100 (50.0%)",
+    "0 l3_misses ~0 estimate 100 (50.0%)",
+    "1 instructions ~200 estimate 100 (50.0%)",
+    "1 useful_prefetches ~0 estimate 100 (50.0%)",
+    "any instructions 400 exact 200 (100.0%)",
+  ]
+
+  expect squeezed("{counters.report_part(:all, :whole)}") == expected
+  for task in tasks { counters.end_task(task) }
+  expect squeezed("{counters.report_part(:all, :whole)}") == expected
 }
 
 fn line_for(group: Str, reading: Reading, event: Event) -> Text {

@@ -1,7 +1,7 @@
 // Readings of a task's whole run: which totals are exact, estimated or unobserved.
 
 import juggler { Coverage, Estimate, Event, Group, Juggler, NotInReading, NotMeasured, Work }
-import ./helpers { in_order, overlapping, steady }
+import ./helpers { in_order, overlapping, steady, two_rounds }
 
 test "a pinned event is exact across wraps and task switches" {
   var counters = Juggler(overlapping)
@@ -93,4 +93,33 @@ test "a pinned event that's read with rotated ones keeps to their cycles" {
   expect counters.read(task, mixed).total(:instructions)
     == :estimate(Estimate { value: 200, at_least: 100, at_most: 4100 })
   expect counters.read(task, [:instructions]).total(:instructions) == :exact(3100)
+}
+
+// In two_rounds with seed 2, this fills the cache's first turn.
+fn three_reads() -> Work { Work(100, [(:l3_reads, 3), (:l3_misses, 1)]) }
+
+// The missed cycles' shares are 1.5 and 0.5, and each is rounded to the even number.
+test "an estimate that falls on a tie can go up or down" {
+  var counters = two_rounds(2, helpers.cache)
+  task = counters.add_task()
+  counters.run(task, three_reads())
+  counters.run(task, Work(50, []))
+  reading = counters.read(task, [:l3_reads, :l3_misses])
+  expect reading.coverage == Coverage { observed_cycles: 100, task_cycles: 150 }
+  expect "{reading.total(:l3_reads)}" == "~5" and "{reading.total(:l3_misses)}" == "~1"
+  expect "{reading.ratio(:l3_misses, :l3_reads)}" == "~0.3333"
+}
+
+test "a reading or a report that's kept doesn't change as its task runs on and ends" {
+  var counters = two_rounds(2, helpers.cache)
+  task = counters.add_task()
+  counters.run(task, three_reads())
+  (reading, report) = (counters.read(task, [:l3_reads, :l3_misses]), counters.report(task))
+  printed = "{report}"
+
+  counters.run(task, Work(50, []))
+  counters.end_task(task)
+  expect reading.total(:l3_reads) == :exact(3) and reading.total(:l3_misses) == :exact(1)
+  expect reading.coverage == Coverage { observed_cycles: 100, task_cycles: 100 }
+  expect "{report}" == printed
 }

@@ -4,7 +4,7 @@ import juggler {
   Coverage, Estimate, Event, Group, Juggler, NotInnermost, NotMeasured, Part, Tasks, Work,
 }
 import /demo/main as demo
-import ./helpers { cycles_in, instructions_in, squeezed, two_rounds }
+import ./helpers { cycles_in, instructions_in, relay, squeezed, two_rounds }
 
 const rotated = [Event.l3_misses, :useful_prefetches]
 
@@ -196,7 +196,7 @@ test "short tasks give cache figures when they're read together" {
 }
 
 test "a report's lines for the group `any` go by the chosen cycles" (seed: Int) {
-  var counters = Juggler(rotated.map(event => Group { events: [:instructions, event] }), 100, seed)
+  var counters = Juggler(relay, 100, seed)
   task = counters.add_task()
   (short, long) = (counters.add_region(), counters.add_region())
   for (region, cycles) in [(short, 50), (long, 150)] {

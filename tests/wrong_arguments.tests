@@ -1,9 +1,10 @@
-// Every call that takes a task or a region panics on each kind of wrong one.
+// Every call that takes a task or a region panics on each kind of wrong one. So does a number
+// that's out of range.
 
-import juggler { Juggler, Part, Region, Task, Tasks, Work }
+import juggler { Juggler, NotMeasured, Part, Region, Task, Tasks, Work }
 import sim
 import tasks { StopReport }
-import ./helpers { one_group, two_rounds }
+import ./helpers { one_group, relay, two_rounds }
 
 // A call with its arguments. A new call on a task or a region belongs here, and in the lists below.
 type Call =
@@ -123,4 +124,35 @@ test "another Juggler's region is refused with no tasks, and with events that ca
   expect tasks.isolated(() => {
     _ = ours.counters.read_part(:listed([]), :own(theirs.region), [:divides])
   }) fails StopReport { .. }
+}
+
+test "events that can't be read fail for a task that's going, and panic for an ended one" {
+  var counters = Juggler(relay, 100)
+  task = counters.add_task()
+  expect counters.read(task, [:divides]) fails NotMeasured { .. }
+  counters.end_task(task)
+  sim.allow_panics(1)
+  expect tasks.isolated(() => { _ = counters.read(task, [:divides]) }) fails StopReport { .. }
+}
+
+fn plan_turns(cycles: Int) {
+  tasks.isolated(() => { _ = Juggler([], cycles) })
+}
+
+fn make_work(cycles: Int, loads: Int) {
+  tasks.isolated(() => { _ = Work(cycles, [(:loads, loads)]) })
+}
+
+test "a turn has at least 1 cycle" {
+  expect plan_turns(1) succeeds
+  sim.allow_panics(1)
+  expect plan_turns(0) fails StopReport { .. }
+}
+
+test "work has from 0 to 2^56 cycles, and no negative count" {
+  expect make_work(1 << 56, 0) succeeds
+  sim.allow_panics(3)
+  expect make_work((1 << 56) + 1, 0) fails StopReport { .. }
+  expect make_work(-1, 0) fails StopReport { .. }
+  expect make_work(100, -1) fails StopReport { .. }
 }

@@ -1,5 +1,7 @@
 // The invented processor's data sheet: its counters, and the events that each can count.
 
+import ./stand_ins
+
 pub const counter_count = 4
 pub const event_count = 30
 
@@ -49,16 +51,12 @@ pub type Assignment = [Event?; counter_count]
 
 pub const all_idle: Assignment = [none; counter_count]
 
-// Planning and reading use these three in place of std's `has` and `find`. Those would stop Stet
-// from proving a program whose Juggler is a constant (see test/constant.sh).
-pub inline fn is_among(event: Event, events: [Event]) -> Bool { events.any(each => each == event) }
-
 pub inline fn has_counter(event: Event, assignment: Assignment) -> Bool {
-  assignment.any(selected => selected == event)
+  stand_ins.has(assignment, some(event))
 }
 
 pub inline fn counter_of(event: Event, assignment: Assignment) -> Int? {
-  assignment.find_where(selected => selected == event)
+  stand_ins.find(assignment, some(event))
 }
 
 expect Event.all.size == event_count

@@ -23,6 +23,7 @@ import ./regions
 import ./report
 import ./rotation { Rotation }
 import ./rounds { has_all, plan }
+import ./stand_ins
 import ./work
 
 pub type Counter = events.Counter
@@ -477,9 +478,7 @@ fn Juggler.slots_of(self, tasks: Tasks) -> List<Int> {
   match tasks {
     :one(task) => [task.slot]
     :listed(list) => {
-      // `sorted` would stop Stet from proving a constant that reads (see test/constant.sh).
-      var slots = list.map(task => Int(task.slot))
-      slots.sort_by_int(slot => slot)
+      var slots = stand_ins.sorted(list.map(task => Int(task.slot)))
       slots.dedup()
       slots
     }

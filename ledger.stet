@@ -2,10 +2,11 @@
 
 part proofs/ledger
 
-import ./events { Event, counter_count, counter_of, is_among }
+import ./events { Event, counter_count, counter_of }
 import ./history { Cycle, happened, in_round, watched }
 import ./meter { Round, Tally }
 import ./rounds { has_all }
+import ./stand_ins
 
 // There's a tally for each round. Nothing is added up by event or by group until it's asked for,
 // so a task switch touches only one tally.
@@ -62,7 +63,7 @@ pub fn Ledger.observed_cycles(self, rounds: [Round], events: [Event]) -> Int {
 
 // How often one of the events happened in those cycles.
 pub fn Ledger.observed_count(self, rounds: [Round], events: [Event], event: Event) -> Int {
-  require @is_for(rounds), is_among(event, events)
+  require @is_for(rounds), stand_ins.has(events, event)
   proved require @has_true_tallies(rounds)
 
   claim result == happened(watched(@past, rounds, events), event)

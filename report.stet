@@ -4,13 +4,14 @@
 part proofs/report
 
 import unicode
-import ./events { Event, is_among }
+import ./events { Event }
 import ./figures { Total }
 import ./groups { Group }
 import ./history { Cycle, watched }
 import ./ledger { Ledger }
 import ./meter { Round }
 import ./reading { Reading, is_true_reading, reading_ignores_order, take_reading }
+import ./stand_ins
 
 pub data Report {
   // One for each group, in the order that the groups were given.
@@ -53,7 +54,7 @@ fn needs_own_reading(event: Event, ledger: Ledger, rounds: [Round], groups: [Gro
   if ledger.observed_cycles(rounds, [event]) != cycles { return false }
   var is_measured = false
   for group in groups {
-    if not is_among(event, group.events) { continue }
+    if not stand_ins.has(group.events, event) { continue }
     if ledger.observed_cycles(rounds, group.events) == cycles { return false }
     is_measured = true
   }

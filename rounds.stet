@@ -10,6 +10,7 @@ import ./groups {
   Group, NeverFits, admit, all_fit_at_once, holds, holds_all, holds_pinned, is_fair_refusal,
 }
 import ./matching
+import ./stand_ins
 
 pub fn plan(groups: [Group]) -> List<Assignment> fails NeverFits {
   claim if succeeds {
@@ -119,7 +120,7 @@ fn with_neediest(round: Assignment, groups: [Group], turns: [Int]) -> Assignment
     takes_more_counters(round, way)
   }
 
-  if round.all(selected => selected is not none) { return none }
+  if not stand_ins.has(round, none) { return none }
   var best: Assignment? = none, fewest = Int.max_value()
   for index, group in groups {
     invariant if best is none { fewest == Int.max_value() }

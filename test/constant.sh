@@ -1,5 +1,6 @@
 #!/bin/sh
 # Proves, releases and runs separate programs that keep their Juggler in a constant.
+# stand_ins.stet explains the limit of Stet's that these would run into.
 set -eu
 
 package=$PWD
@@ -57,9 +58,7 @@ fn ready_counters() -> Juggler {
 END
 
 # This constant makes every call that one can. The others need a task or a region, and so Random.
-#
-# Stet won't prove a constant Juggler's claims if working it out leads to std's `has`, `find` or
-# `sorted` from a function that has a `require`. So it's all under one here, as a user's may be.
+# They're all under a `require`, as a user's may be, since that's where the limit shows.
 try_program <<'END'
 const planned = checked(100) catch _ { panic("the group fits, and can be read") }
 

@@ -1,7 +1,5 @@
 // The invented processor's data sheet: its counters, and the events that each can count.
 
-import ./stand_ins
-
 pub const counter_count = 4
 pub const event_count = 30
 
@@ -45,18 +43,5 @@ pub table Event     | counter_mask: u8 | max_per_cycle: Rate {
 pub type Rate = Int where 1 <= it <= 8
 
 pub fn Event.can_use(self, counter: Counter) -> Bool { ((@counter_mask >> counter) & 1) == 1 }
-
-// The event that each counter is set to count, or none for a counter that's idle.
-pub type Assignment = [Event?; counter_count]
-
-pub const all_idle: Assignment = [none; counter_count]
-
-pub inline fn has_counter(event: Event, assignment: Assignment) -> Bool {
-  stand_ins.has(assignment, some(event))
-}
-
-pub inline fn counter_of(event: Event, assignment: Assignment) -> Int? {
-  stand_ins.find(assignment, some(event))
-}
 
 expect Event.all.size == event_count

@@ -1,6 +1,7 @@
 // Groups of events, and the check that each can be counted at all.
 
-import ./events { Assignment, Event, all_idle }
+import ./assignments { Assignment, all_idle, counts, counts_all, is_allowed, is_legal }
+import ./events { Event }
 import ./matching
 
 // Events that have to be counted over the same cycles. A pinned group is never rotated out, so its
@@ -26,8 +27,8 @@ pub NeverFits is Shown {
 // Gives counters to the pinned groups, and checks that every other group can join them.
 pub fn admit(groups: [Group]) -> Assignment fails NeverFits {
   claim if succeeds {
-    matching.is_legal(result)
-      and holds_pinned(result, groups)
+    is_legal(result)
+      and counts_pinned(result, groups)
       and is_only_pinned(result, groups)
       and every group in groups { matching.extended(result, group.events) is not none }
   }
@@ -36,19 +37,19 @@ pub fn admit(groups: [Group]) -> Assignment fails NeverFits {
 
   var pinned = all_idle
   for index, group in groups {
-    invariant is_only_pinned(pinned, groups[..index]) and holds_pinned(pinned, groups[..index])
+    invariant is_only_pinned(pinned, groups[..index]) and counts_pinned(pinned, groups[..index])
 
     if group.is_pinned {
       // Any way of counting the pinned groups up to this one would extend what's pinned so far.
       prove every way: Assignment {
-        if matching.is_allowed(way) and holds_pinned(way, groups[..index + 1]) {
+        if is_allowed(way) and counts_pinned(way, groups[..index + 1]) {
           matching.is_extension(way, pinned, group.events)
         }
       }
 
       // A way of counting them all would be one of those.
       prove every way: Assignment {
-        if holds_pinned(way, groups) { holds_pinned(way, groups[..index + 1]) }
+        if counts_pinned(way, groups) { counts_pinned(way, groups[..index + 1]) }
       }
 
       pinned = matching.extended(pinned, group.events) else fail refusal(index, group)
@@ -77,7 +78,7 @@ pub spec fn is_fair_refusal(refused: NeverFits, groups: [Group]) -> Bool {
     and is_to_blame(groups, refused.index)
     and refused.events == groups[refused.index].events
     and (refused.reason == :beside_pinned) == any way: Assignment {
-      matching.is_allowed(way) and holds(way, groups[refused.index])
+      is_allowed(way) and counts_all(way, groups[refused.index].events)
     }
 }
 
@@ -94,39 +95,35 @@ spec fn is_to_blame(groups: [Group], index: Size) -> Bool {
 
 // Some way of setting the counters counts all the pinned groups.
 spec fn can_pin(groups: [Group]) -> Bool {
-  any way: Assignment { matching.is_allowed(way) and holds_pinned(way, groups) }
+  any way: Assignment { is_allowed(way) and counts_pinned(way, groups) }
 }
 
 // No way of setting the counters counts this group and the pinned ones.
 pub spec fn can_never_fit(groups: [Group], index: Size) -> Bool {
   index < groups.size and every way: Assignment {
-    not (matching.is_allowed(way) and holds_pinned(way, groups) and holds(way, groups[index]))
+    not (is_allowed(way) and counts_pinned(way, groups) and counts_all(way, groups[index].events))
   }
 }
 
 // Some way of setting the counters counts every group.
 pub spec fn all_fit_at_once(groups: [Group]) -> Bool {
-  any way: Assignment { holds_all(way, groups) }
+  any way: Assignment { counts_groups(way, groups) }
 }
 
-pub spec fn holds_all(way: Assignment, groups: [Group]) -> Bool {
-  matching.is_allowed(way) and every group in groups { holds(way, group) }
+// It's a way that the counters can be set, and it counts every group.
+pub spec fn counts_groups(way: Assignment, groups: [Group]) -> Bool {
+  is_allowed(way) and every group in groups { counts_all(way, group.events) }
 }
 
-// Every event of the group has a counter.
-pub spec fn holds(assignment: Assignment, group: Group) -> Bool {
-  every event in group.events { matching.counts(assignment, event) }
-}
-
-pub spec fn holds_pinned(assignment: Assignment, groups: [Group]) -> Bool {
+pub spec fn counts_pinned(assignment: Assignment, groups: [Group]) -> Bool {
   every group in groups {
-    if group.is_pinned { holds(assignment, group) }
+    if group.is_pinned { counts_all(assignment, group.events) }
   }
 }
 
 spec fn is_only_pinned(assignment: Assignment, groups: [Group]) -> Bool {
   every event: Event {
-    if matching.counts(assignment, event) {
+    if counts(assignment, event) {
       any group in groups { group.is_pinned and group.events.has(event) }
     }
   }

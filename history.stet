@@ -3,8 +3,8 @@
 
 part proofs/history
 
+import ./assignments { counts_all }
 import ./events { Event }
-import ./matching
 import ./meter { Round }
 import ./regions { Part, Region, are_among, are_in_order }
 import ./rotation { Rotation, has_one_turn }
@@ -40,11 +40,9 @@ pub spec fn not_in_part(cycles: [Cycle], part: Part) -> [Cycle] {
 
 // The cycles in which all of the events were on the counters.
 pub spec fn watched(cycles: [Cycle], rounds: [Round], events: [Event]) -> [Cycle] {
-  cycles.filter(cycle => 0 <= cycle.round < rounds.size and counts_all(rounds[cycle.round], events))
-}
-
-pub spec fn counts_all(round: Round, events: [Event]) -> Bool {
-  every event in events { matching.counts(round.assignment, event) }
+  cycles.filter(
+    cycle => 0 <= cycle.round < rounds.size and counts_all(rounds[cycle.round].assignment, events)
+  )
 }
 
 // The work's cycles from `start` up to `end`, all in one round and the same regions.

@@ -11,18 +11,18 @@ part proofs/juggler
 import clock { random_id }
 import ./account { Account }
 import ./archive { Archive }
+import ./assignments { counts, counts_all, has_counters, is_legal }
 import ./events
 import ./figures
 import ./groups
 import ./history { goes_on_with, happened, in_part, stays_in }
 import ./ledger { Ledger }
-import ./matching
 import ./meter { Meter, Round }
 import ./reading
 import ./regions
 import ./report
 import ./rotation { Rotation }
-import ./rounds { has_all, plan }
+import ./rounds { plan }
 import ./stand_ins
 import ./work
 
@@ -85,7 +85,7 @@ pub type Juggler {
   }
 
   // No counter is ever given an event that it can't count.
-  claim every round in @rounds { matching.is_legal(round.assignment) }
+  claim every round in @rounds { is_legal(round.assignment) }
 
   // Every task takes the turns that were drawn for it, and its tallies hold what really happened.
   claim every held in @slots {
@@ -446,7 +446,7 @@ fn account_at(slots: [Account?], slot: Int) -> edit Account {
 }
 
 fn Juggler.check_measured(self, wanted: [Event]) fails NotMeasured {
-  if not @rounds.any(round => has_all(round.assignment, wanted)) {
+  if not @rounds.any(round => has_counters(round.assignment, wanted)) {
     fail NotMeasured { events: wanted }
   }
 }
@@ -504,13 +504,11 @@ pub spec fn Juggler.turn_length(self) -> Int { @turn_cycles }
 pub spec fn Juggler.laps(self, cycles: Int) -> Int { cycles / (@rounds.size * @turn_cycles) }
 
 pub spec fn Juggler.can_read(self, wanted: [Event]) -> Bool {
-  any round in @rounds {
-    every event in wanted { matching.counts(round.assignment, event) }
-  }
+  any round in @rounds { counts_all(round.assignment, wanted) }
 }
 
 pub spec fn Juggler.always_counts(self, event: Event) -> Bool {
-  every round in @rounds { matching.counts(round.assignment, event) }
+  every round in @rounds { counts(round.assignment, event) }
 }
 
 // Every cycle that the task has run. This and the next three are only for a task that's still

@@ -2,10 +2,10 @@
 
 part proofs/ledger
 
-import ./events { Event, counter_count, counter_of }
+import ./assignments { counter_of, counts_all, has_counters }
+import ./events { Event, counter_count }
 import ./history { Cycle, happened, in_round, watched }
 import ./meter { Round, Tally }
-import ./rounds { has_all }
 import ./stand_ins
 
 // There's a tally for each round. Nothing is added up by event or by group until it's asked for,
@@ -55,7 +55,7 @@ pub fn Ledger.observed_cycles(self, rounds: [Round], events: [Event]) -> Int {
     invariant cycles == watched(@past, rounds[..index], events).size
 
     proof watches_one_more(@past, rounds, events, index)
-    if has_all(round.assignment, events) { cycles += @tallies[index].cycles }
+    if has_counters(round.assignment, events) { cycles += @tallies[index].cycles }
   }
 
   cycles
@@ -72,7 +72,8 @@ pub fn Ledger.observed_count(self, rounds: [Round], events: [Event], event: Even
   for index, round in rounds {
     invariant count == happened(watched(@past, rounds[..index], events), event)
 
-    if has_all(round.assignment, events) and counter_of(event, round.assignment) is some(counter) {
+    if has_counters(round.assignment, events)
+        and counter_of(round.assignment, event) is some(counter) {
       count += @tallies[index].counts[counter]
     }
   }

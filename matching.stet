@@ -2,7 +2,10 @@
 
 part proofs/matching
 
-import ./events { Assignment, Counter, Event, counter_count, has_counter }
+import ./assignments {
+  Assignment, counts, counts_all, has_counter, is_allowed, is_legal, is_within,
+}
+import ./events { Counter, Event, counter_count }
 
 // Whether each counter has been tried in the search for one augmenting path.
 type Tried = [Bool; counter_count]
@@ -29,7 +32,7 @@ pub fn extended(assignment: Assignment, events: [Event]) -> Assignment? {
       counts(grown, each) == (counts(assignment, each) or events[..at].has(each))
     }
 
-    if has_counter(event, grown) { continue }
+    if has_counter(grown, event) { continue }
     var tried = [false; counter_count]
     if not place(event, edit grown, edit tried) {
       prove every other: Assignment { not is_extension(other, assignment, events) } by {
@@ -95,37 +98,6 @@ fn place(event: Event, edit assignment: Assignment, edit tried: Tried) -> Bool {
   false
 }
 
-pub spec fn counts(assignment: Assignment, event: Event) -> Bool {
-  assignment[0] == event
-    or assignment[1] == event
-    or assignment[2] == event
-    or assignment[3] == event
-}
-
-pub spec fn counts_all_of(assignment: Assignment, other: Assignment) -> Bool {
-  every c in 0..counter_count {
-    if other[c] is some(event) { counts(assignment, event) }
-  }
-}
-
-// Each counter is able to count its event.
-pub spec fn is_allowed(assignment: Assignment) -> Bool {
-  every c in 0..counter_count {
-    if assignment[c] is some(event) { event.can_use(c) }
-  }
-}
-
-// It's allowed, and no event has two counters.
-pub spec fn is_legal(assignment: Assignment) -> Bool {
-  is_allowed(assignment) and every c in 0..counter_count {
-    every d in 0..counter_count {
-      c == d or assignment[c] is none or assignment[c] != assignment[d]
-    }
-  }
-}
-
 pub spec fn is_extension(other: Assignment, assignment: Assignment, events: [Event]) -> Bool {
-  is_allowed(other)
-    and counts_all_of(other, assignment)
-    and every event in events { counts(other, event) }
+  is_allowed(other) and is_within(assignment, other) and counts_all(other, events)
 }

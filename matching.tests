@@ -1,4 +1,4 @@
-import ./events { all_idle }
+import ./assignments { all_idle }
 
 test "an event moves over for one that has only one counter" {
   expect extended(all_idle, [:branch_misses, :icache_misses])

@@ -4,7 +4,8 @@
 // costs one read of each counter. That's right as long as no counter gains 2^16 in between, which
 // the alarm sees to.
 
-import ./events { Assignment, Rate, counter_count }
+import ./assignments { Assignment }
+import ./events { Rate, counter_count }
 import ./processor { Processor }
 import ./work { Work, keeps_to_rate }
 

@@ -1,4 +1,5 @@
-import ./events { Event, all_idle }
+import ./assignments { all_idle }
+import ./events { Event }
 
 fn measure_all(edit meter: Meter, round: Round, work: Work) -> Tally {
   var tally = Tally {}

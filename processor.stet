@@ -1,7 +1,8 @@
 // The simulated processor. The rest of the package sees only what a driver would:
 // four narrow counters that wrap silently, a clock and an alarm.
 
-import ./events { Assignment, Counter, all_idle, counter_count }
+import ./assignments { Assignment, all_idle }
+import ./events { Counter, counter_count }
 import ./work { Work }
 
 pub type Processor {

@@ -5,9 +5,10 @@
 
 part proofs/rounds
 
-import ./events { Assignment, Event, counter_count, has_counter }
+import ./assignments { Assignment, counts, counts_all, has_counters, is_legal, is_within }
+import ./events { Event, counter_count }
 import ./groups {
-  Group, NeverFits, admit, all_fit_at_once, holds, holds_all, holds_pinned, is_fair_refusal,
+  Group, NeverFits, admit, all_fit_at_once, counts_groups, counts_pinned, is_fair_refusal,
 }
 import ./matching
 import ./stand_ins
@@ -15,7 +16,7 @@ import ./stand_ins
 pub fn plan(groups: [Group]) -> List<Assignment> fails NeverFits {
   claim if succeeds {
     result.size > 0
-      and (every round in result { matching.is_legal(round) and holds_pinned(round, groups) })
+      and (every round in result { is_legal(round) and counts_pinned(round, groups) })
       and every group in groups { has_round(result, group) }
   }
 
@@ -45,12 +46,12 @@ pub fn plan(groups: [Group]) -> List<Assignment> fails NeverFits {
     // If one way counts every group, the round only ever has events of that way, so all can join
     // it.
     prove every way: Assignment {
-      if holds_all(way, groups) {
-        every other in hardest_first { holds(round, other) }
+      if counts_groups(way, groups) {
+        every other in hardest_first { counts_all(round, other.events) }
       }
     } by {
-      if holds_all(way, groups) {
-        prove holds_all(way, hardest_first)
+      if counts_groups(way, groups) {
+        prove counts_groups(way, hardest_first)
         prove is_within(pinned, way)
       }
     }
@@ -67,12 +68,12 @@ fn freedom(group: Group) -> Int { group.events.sum(event => event.counter_mask.c
 
 // Adds groups to the round until no more fit. Each takes at least one idle counter.
 fn filled(round: Assignment, groups: [Group], turns: [Int]) -> Assignment {
-  proved require matching.is_legal(round) and are_turns_of(turns, groups)
+  proved require is_legal(round) and are_turns_of(turns, groups)
 
   claim builds_on(result, round)
   claim every way: Assignment {
-    if holds_all(way, groups) and is_within(round, way) {
-      every group in groups { holds(result, group) }
+    if counts_groups(way, groups) and is_within(round, way) {
+      every group in groups { counts_all(result, group.events) }
     }
   }
 
@@ -80,7 +81,7 @@ fn filled(round: Assignment, groups: [Group], turns: [Int]) -> Assignment {
   for added in 0..counter_count {
     invariant builds_on(grown, round) and idle_count(grown) <= counter_count - added
     invariant every way: Assignment {
-      if holds_all(way, groups) and is_within(round, way) { is_within(grown, way) }
+      if counts_groups(way, groups) and is_within(round, way) { is_within(grown, way) }
     }
 
     grown = with_neediest(grown, groups, turns) else break
@@ -98,18 +99,18 @@ fn filled(round: Assignment, groups: [Group], turns: [Int]) -> Assignment {
 // Adds the first of the groups that have had the fewest turns and still fit. So spare counters go
 // to groups that have no round yet, and after that to a second turn for some other group.
 fn with_neediest(round: Assignment, groups: [Group], turns: [Int]) -> Assignment? {
-  proved require matching.is_legal(round) and are_turns_of(turns, groups)
+  proved require is_legal(round) and are_turns_of(turns, groups)
 
   claim if result is some(grown) {
     builds_on(grown, round) and idle_count(grown) < idle_count(round)
   }
 
   claim every way: Assignment {
-    if holds_all(way, groups) and is_within(round, way) {
+    if counts_groups(way, groups) and is_within(round, way) {
       if result is some(grown) {
         is_within(grown, way)
       } else {
-        every group in groups { holds(round, group) }
+        every group in groups { counts_all(round, group.events) }
       }
     }
   }
@@ -125,16 +126,16 @@ fn with_neediest(round: Assignment, groups: [Group], turns: [Int]) -> Assignment
   for index, group in groups {
     invariant if best is none { fewest == Int.max_value() }
     invariant every way: Assignment {
-      if holds_all(way, groups) and is_within(round, way) {
+      if counts_groups(way, groups) and is_within(round, way) {
         if best is some(grown) {
           is_within(grown, way)
         } else {
-          every earlier in groups[..index] { holds(round, earlier) }
+          every earlier in groups[..index] { counts_all(round, earlier.events) }
         }
       }
     }
 
-    if turns[index] >= fewest or has_all(round, group.events) { continue }
+    if turns[index] >= fewest or has_counters(round, group.events) { continue }
     best = matching.extended(round, group.events) else continue
     fewest = turns[index]
   }
@@ -142,34 +143,23 @@ fn with_neediest(round: Assignment, groups: [Group], turns: [Int]) -> Assignment
   best
 }
 
-// Counts a turn for each group that the round holds.
+// Counts a turn for each group that the round counts.
 fn count_turn(edit turns: [Int], groups: [Group], round: Assignment) {
   require turns.size == groups.size
 
-  claim every at, group in groups { turns[at] == (old turns)[at] + Int(holds(round, group)) }
+  claim every at, group in groups {
+    turns[at] == (old turns)[at] + Int(counts_all(round, group.events))
+  }
 
   for index, group in groups {
-    if has_all(round, group.events) { turns[index] += 1 }
+    if has_counters(round, group.events) { turns[index] += 1 }
   }
-}
-
-pub fn has_all(round: Assignment, events: [Event]) -> Bool {
-  claim result == every event in events { matching.counts(round, event) }
-
-  events.all(event => has_counter(event, round))
 }
 
 pub spec fn has_round(rounds: [Assignment], group: Group) -> Bool {
-  any round in rounds { holds(round, group) }
+  any round in rounds { counts_all(round, group.events) }
 }
 
 spec fn builds_on(grown: Assignment, round: Assignment) -> Bool {
-  matching.is_legal(grown) and is_within(round, grown)
-}
-
-// `way` counts every event that the round does.
-spec fn is_within(round: Assignment, way: Assignment) -> Bool {
-  every event: Event {
-    if matching.counts(round, event) { matching.counts(way, event) }
-  }
+  is_legal(grown) and is_within(round, grown)
 }

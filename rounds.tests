@@ -1,5 +1,5 @@
 import random
-import ./events { all_idle }
+import ./assignments { all_idle }
 
 fn alone(event: Event) -> Group { Group { events: [event] } }
 

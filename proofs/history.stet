@@ -167,13 +167,14 @@ pub proof fn is_not_starved(
   initial: Rotation,
 ) {
   require turn_cycles > 0, initial.starts_lap(), takes_turns(cycles, turn_cycles, initial)
-  require initial.round_count() == rounds.size, any round in rounds { counts_all(round, events) }
+  require initial.round_count() == rounds.size,
+    any round in rounds { counts_all(round.assignment, events) }
 
   spec laps = cycles.size / (rounds.size * turn_cycles)
 
   claim watched(cycles, rounds, events).size >= laps * turn_cycles
 
-  if rounds.find_where(round => counts_all(round, events)) is some(at) {
+  if rounds.find_where(round => counts_all(round.assignment, events)) is some(at) {
     has_turn_each_lap(cycles, turn_cycles, initial, at, laps)
     prove in_round(cycles, at).size >= laps * turn_cycles
   }

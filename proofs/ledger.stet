@@ -34,7 +34,7 @@ proof fn watches_one_more(past: [Cycle], rounds: [Round], events: [Event], at: I
 
   spec before = watched(past, rounds[..at], events)
   spec after = watched(past, rounds[..at + 1], events)
-  spec is_on = history.counts_all(rounds[at], events)
+  spec is_on = counts_all(rounds[at].assignment, events)
 
   claim after.size == before.size + if is_on { in_round(past, at).size } else { 0 }
   claim every event: Event {

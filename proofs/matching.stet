@@ -41,7 +41,7 @@ spec fn position(assignment: Assignment, event: Event?) -> Int {
 proof fn too_few_counters(held: Assignment, tried: Tried, event: Event, other: Assignment) {
   require is_legal(held), not counts(held, event)
   require is_dead_end(held, [false; counter_count], tried), has_tried_all(tried, event)
-  require is_allowed(other), counts_all_of(other, held)
+  require is_allowed(other), is_within(held, other)
 
   claim not counts(other, event)
 

@@ -10,7 +10,7 @@ spec fn idle_count(round: Assignment) -> Int {
 
 // Counting more events takes more counters.
 proof fn takes_more_counters(round: Assignment, way: Assignment) {
-  require matching.is_legal(round)
+  require is_legal(round)
 
   claim if is_within(round, way) and not is_within(way, round) {
     idle_count(way) < idle_count(round)
@@ -25,5 +25,5 @@ proof fn takes_more_counters(round: Assignment, way: Assignment) {
 }
 
 spec fn keeps(way: Assignment, selected: Event?) -> Bool {
-  if selected is some(event) { matching.counts(way, event) } else { true }
+  if selected is some(event) { counts(way, event) } else { true }
 }

@@ -22,7 +22,7 @@ import ./reading
 import ./regions
 import ./report
 import ./rotation { Rotation }
-import ./rounds { plan }
+import ./planner { plan }
 import ./stand_ins
 import ./work
 

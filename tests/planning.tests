@@ -1,4 +1,4 @@
-// Which groups a new Juggler accepts, and what it makes of odd ones. groups.tests and rounds.tests
+// Which groups a new Juggler accepts, and what it makes of odd ones. groups.tests and planner.tests
 // try the planner itself.
 
 import juggler { Coverage, Group, Juggler, NeverFits, Work }

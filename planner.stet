@@ -1,9 +1,10 @@
-// Packs the groups into rounds: assignments of the counters that take turns.
+// Packs the groups into rounds, which take turns on the counters. A round here is just its
+// Assignment. `Juggler.new` makes each into a meter.Round, which adds how soon it has to be read.
 //
 // Finding the fewest rounds is a kind of bin packing, so this is greedy. A poor packing only makes
 // each group's share of the time smaller.
 
-part proofs/rounds
+part proofs/planner
 
 import ./assignments { Assignment, counts, counts_all, has_counters, is_legal, is_within }
 import ./events { Event, counter_count }

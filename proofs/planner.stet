@@ -1,4 +1,4 @@
-part of rounds
+part of planner
 
 spec fn are_turns_of(turns: [Int], groups: [Group]) -> Bool {
   turns.size == groups.size and every count in turns { count <= groups.size }

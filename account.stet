@@ -16,8 +16,6 @@ import ./work { Work }
 pub type TurnCycles = Int where it >= 1
 
 pub type Account {
-  pub readonly index: Size,
-  pub readonly stamp: Int,
   pub readonly whole: Ledger,
   round: Size,
   turn_used: Int = 0,
@@ -27,10 +25,9 @@ pub type Account {
 }
   claim @marks.is_in_step()
 
-pub fn Account.new(rounds: [Round], index: Size, stamp: Int, take rotation: Rotation) -> Account {
+pub fn Account.new(rounds: [Round], take rotation: Rotation) -> Account {
   proved require rotation.round_count() == rounds.size and rotation.starts_lap()
 
-  claim result.index == index and result.stamp == stamp
   claim result.whole.past.is_empty() and result.has_true_parts(rounds)
   claim every turn_cycles: TurnCycles { result.is_on_schedule(turn_cycles) }
   claim result.marks.nest.is_empty() and result.marks.entered.is_empty()
@@ -38,7 +35,7 @@ pub fn Account.new(rounds: [Round], index: Size, stamp: Int, take rotation: Rota
 
   spec initial = rotation
   round = rotation.draw()
-  Account { index, stamp, whole: Ledger(rounds), round, rotation, initial: proof_only(initial) }
+  Account { whole: Ledger(rounds), round, rotation, initial: proof_only(initial) }
 }
 
 // Runs all of the work, and draws the next round each time that a turn is used up.

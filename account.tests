@@ -4,7 +4,7 @@ fn sharing_loads() -> List<Round> {
 }
 
 // With this seed, task 0 takes the rounds in order for its first two laps.
-fn new_account(index: Size) -> Account { Account(sharing_loads(), index, 0, Rotation(2, 2, index)) }
+fn new_account(index: Size) -> Account { Account(sharing_loads(), Rotation(2, 2, index)) }
 
 fn steady(cycles: Size) -> Work { Work(cycles, [(:calls, cycles), (:loads, 2 * cycles)]) }
 

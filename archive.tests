@@ -8,7 +8,7 @@ fn one_round() -> List<Round> { [Round([:calls, none, none, none])] }
 // A task that runs 1 cycle outside, and then 10 after entering each region. It leaves none.
 fn inside(nest: [Region]) -> Account {
   rounds = one_round()
-  var meter = Meter(), account = Account(rounds, 0, 0, Rotation(1, 0, 0))
+  var meter = Meter(), account = Account(rounds, Rotation(1, 0, 0))
   account.run(edit meter, rounds, 100, Work(1, [(:calls, 1)]))
   for region in nest {
     account.enter(region)

@@ -6,24 +6,19 @@
 
 pub module
 
-part proofs/juggler
-
-import clock { random_id }
-import ./account { Account }
-import ./archive { Archive }
+import ./account
 import ./assignments { counts, counts_all, has_counters, is_legal }
 import ./events
 import ./figures
 import ./groups
 import ./history { goes_on_with, happened, in_part, stays_in }
-import ./ledger { Ledger }
 import ./meter { Meter, Round }
 import ./reading
 import ./regions
 import ./report
+import ./roster { Roster }
 import ./rotation { Rotation }
 import ./planner { plan }
-import ./stand_ins
 import ./work
 
 pub type Counter = events.Counter
@@ -32,6 +27,8 @@ pub type Event = events.Event
 pub type Group = groups.Group
 pub type Work = work.Work
 pub type TurnCycles = account.TurnCycles
+pub type Task = roster.Task
+pub type Tasks = roster.Tasks
 pub type Region = regions.Region
 pub type Part = regions.Part
 
@@ -53,67 +50,28 @@ pub type NotInnermost = regions.NotInnermost
 // A prime, so that turns start at different points of work whose period is a round number.
 pub const default_turn_cycles: TurnCycles = 10_007
 
-// A Task is only good for the Juggler that it came from, and `index` says which of its tasks it is.
-// Another Juggler may be equal to that one in every way, so only a random stamp can tell their
-// tasks apart. Each task has its own, since a Juggler and its copy can both be given more tasks.
-pub type Task {
-  pub readonly index: Size,  // How many tasks were added before it, so it's never used again.
-  stamp: Int,
-  slot: Size,  // Where its account is. Once it ends, a later task's may be there.
-}
-
-Task is Ordered
-
-// Whose cycles to read. A task that's listed twice counts once, and `all` includes the ended ones.
-pub type Tasks = one(Task) | listed(List<Task>) | all
-
 pub type Juggler {
   groups: List<Group>,
   rounds: List<Round>,
   turn_cycles: TurnCycles,
   seed: Int,
   meter: Meter = Meter(),
-  tasks_added: Size = 0,
-  slots: List<Account?> = [],  // The accounts of the tasks that are still going.
-  free_slots: List<Size> = [],
-  ended: Archive = Archive(),
+  roster: Roster = Roster(),
   regions: List<Region> = [],
 }
   claim @rounds.size > 0
-  claim every held in @slots {
-    if held is some(each) { each.whole.is_for(@rounds) }
-  }
+  claim @roster.is_for(@rounds)
 
   // No counter is ever given an event that it can't count.
   claim every round in @rounds { is_legal(round.assignment) }
 
   // Every task takes the turns that were drawn for it, and its tallies hold what really happened.
-  claim every held in @slots {
-    if held is some(each) { each.is_on_schedule(@turn_cycles) }
-  }
-  claim every held in @slots {
-    if held is some(each) { each.has_true_parts(@rounds) }
-  }
-  claim @ended.is_true(@rounds)
+  claim @roster.is_on_schedule(@turn_cycles)
+  claim @roster.is_true(@rounds)
 
   // No task is ever in a region but those that were handed out, which are all different.
   claim regions.are_in_order(@regions)
-  claim every held in @slots {
-    if held is some(each) { each.keeps_to(@regions) }
-  }
-  claim every cycle in @ended.past { regions.are_among(cycle.nest, @regions) }
-
-  // No two accounts have the same index, and none has one that's yet to be given out.
-  claim every held in @slots {
-    if held is some(each) { each.index < @tasks_added }
-  }
-  claim every slot, held in @slots {
-    every other in 0..slot { held is none or held?.index != @slots[other]?.index }
-  }
-
-  // Each empty slot is listed as free, once, and no other is.
-  claim @free_slots.all_distinct(slot => slot) and every slot in @free_slots { slot < @slots.size }
-  claim every slot, held in @slots { (held is none) == @free_slots.has(slot) }
+  claim @roster.keeps_to(@regions)
 
   // An ended task stays refused, whatever is done afterward.
   claim every pub method {
@@ -183,27 +141,16 @@ pub fn Juggler.add_task(edit self) -> Task uses Random {
 
   claim result.index == (old self).task_count() and @task_count() == result.index + 1
   claim @past(result).is_empty() and @nest(result).is_empty() and @entered(result).is_empty()
-  claim (old self).held_at(result.slot) is none and @keeps_other_slots(old self, result)
-  claim identical(self, Juggler {
-    ..old self,
-    tasks_added: @tasks_added,
-    slots: @slots,
-    free_slots: @free_slots,
-  })
+  claim identical(self, Juggler { ..old self, roster: @roster })
+  claim @roster.adds_only(old @roster, result)
 
-  // There are never more slots than the most tasks that were going at once.
-  claim @slots.size == (old @slots).size + Int(every held in old @slots { held is not none })
+  // There's never room for more tasks than the most that were going at once.
+  claim @roster.grows_only_if_full(old @roster)
 
   // Nothing but these three numbers decides the order of the task's turns.
   claim identical(@initial(result), Rotation(@rounds.size, @seed, result.index))
 
-  index = @tasks_added
-  stamp = random_id(Int.max_value())
-  account = Account(@rounds, index, stamp, Rotation(@rounds.size, @seed, index))
-  slot = @free_slots.pop() else @slots.size
-  if slot == @slots.size { @slots.push(account) } else { @slots[slot] = account }
-  @tasks_added += 1
-  Task { index, stamp, slot }
+  @roster.add(@rounds, Rotation(@rounds.size, @seed, @roster.tasks_added))
 }
 
 // Ends the task, and any visits that it has under way. What it ran stays in the figures for all
@@ -217,41 +164,28 @@ pub fn Juggler.end_task(edit self, task: Task) {
   }
 
   // No cycle passes, and no other task changes.
-  claim @slots.size == (old @slots).size and @keeps_other_slots(old self, task)
-  claim identical(self, Juggler {
-    ..old self,
-    slots: @slots,
-    free_slots: @free_slots,
-    ended: @ended,
-  })
+  claim identical(self, Juggler { ..old self, roster: @roster })
+  claim @roster.ends_only(old @roster, task)
 
   // All tasks have the same cycles and entries as before.
   claim every part: Part {
     is_permutation(@chosen(:all, part), (old self).chosen(:all, part))
   } by {
-    ending_keeps_cycles(old self, self, task, part)
+    roster.ending_keeps_cycles(old @roster, @roster, task, part)
   }
 
   claim every region: Region {
     @chosen_entries(:all, region) == (old self).chosen_entries(:all, region)
   } by {
-    empties_one_slot(old self, self, task, @slots.size)
+    roster.ending_keeps_entries(old @roster, @roster, task, region)
   }
 
-  @ended.add(account_at(@slots, task.slot), @rounds)
-  @slots[task.slot] = none
-  @free_slots.push(task.slot)
+  @roster.end(task, @rounds)
 }
 
 // Whether the task is one of this Juggler's, and hasn't ended. The calls that take a task panic
 // otherwise.
-pub fn Juggler.has_task(self, task: Task) -> Bool {
-  // The index refuses an ended task even if the next one in its slot draws the same stamp.
-  task.slot < @slots.size
-    and @slots[task.slot] is some(held)
-    and held.index == task.index
-    and held.stamp == task.stamp
-}
+pub fn Juggler.has_task(self, task: Task) -> Bool { @roster.has(task) }
 
 pub fn Juggler.add_region(edit self) -> Region uses Random {
   claim @has_region(result) and not (old self).has_region(result)
@@ -273,7 +207,7 @@ pub fn Juggler.enter(edit self, task: Task, region: Region) {
   claim @entered(task) == (old self).entered(task) + [region]
   claim @differs_only_in_marks(old self, task)
 
-  account_at(edit @slots, task.slot).enter(region)
+  @roster.account(task).enter(region)
 }
 
 // Ends the task's innermost visit, which has to be to this region.
@@ -291,7 +225,7 @@ pub fn Juggler.leave(edit self, task: Task, region: Region) fails NotInnermost {
   claim @entered(task) == (old self).entered(task)
   claim @differs_only_in_marks(old self, task)
 
-  account_at(edit @slots, task.slot).leave(region)
+  @roster.account(task).leave(region)
 }
 
 // Switches to the task, runs the work on the processor, and saves the task's counts.
@@ -306,7 +240,7 @@ pub fn Juggler.run(edit self, task: Task, piece: Work) {
 
   // It stays in its regions. The work is added once to each part that it's in, for any tasks that
   // include this one, and to nothing else.
-  claim identical(@slots[task.slot]?.marks, (old @slots)[task.slot]?.marks)
+  claim identical(@roster.held(task)?.marks, (old @roster).held(task)?.marks)
   claim stays_in(@past(task), (old self).past(task).size, @nest(task))
   claim every tasks: Tasks {
     every part: Part {
@@ -318,7 +252,7 @@ pub fn Juggler.run(edit self, task: Task, piece: Work) {
       )
     }
   } by {
-    work_joins_chosen(old self, self, task, piece, tasks, part, @slots.size)
+    roster.work_joins_chosen(old @roster, @roster, task, piece, tasks, part)
   }
 
   // Where the switches fall makes no difference to the order of its turns.
@@ -334,12 +268,11 @@ pub fn Juggler.run(edit self, task: Task, piece: Work) {
 
   // Every task is still good, and no other is charged for any of it.
   claim every each: Task { @has_task(each) == (old self).has_task(each) }
-  claim identical(self, Juggler { ..old self, meter: @meter, slots: @slots })
-  claim @task_count() == (old self).task_count()
-  claim @slots.size == (old @slots).size and @keeps_other_slots(old self, task)
+  claim identical(self, Juggler { ..old self, meter: @meter, roster: @roster })
+  claim @roster.changes_only(old @roster, task)
 
-  account_at(edit @slots, task.slot).run(edit @meter, @rounds, @turn_cycles, piece)
-  proof history.turns_are_fair(@past(task), @turn_cycles, account_at(@slots, task.slot).initial)
+  @roster.account(task).run(edit @meter, @rounds, @turn_cycles, piece)
+  proof history.turns_are_fair(@past(task), @turn_cycles, @roster.account(task).initial)
 }
 
 // Reads the task's counts so far, over the cycles in which all of these events were on the
@@ -364,14 +297,8 @@ pub fn Juggler.read(self, task: Task, wanted: [Event]) -> Reading fails NotMeasu
 
   spec past = @past(task)
   proof history.all_miss_at_most(past, @rounds, wanted)
-  proof history.is_not_starved(
-    past,
-    @rounds,
-    wanted,
-    @turn_cycles,
-    account_at(@slots, task.slot).initial,
-  )
-  reading.take_reading(account_at(@slots, task.slot).whole, @rounds, wanted)
+  proof history.is_not_starved(past, @rounds, wanted, @turn_cycles, @roster.account(task).initial)
+  reading.take_reading(@roster.account(task).whole, @rounds, wanted)
 }
 
 // Reads every group for the task.
@@ -380,7 +307,7 @@ pub fn Juggler.report(self, task: Task) -> Report {
 
   claim report.is_true_report(result, @past(task), @rounds, @groups)
 
-  report.take_report(account_at(@slots, task.slot).whole, @rounds, @groups)
+  report.take_report(@roster.account(task).whole, @rounds, @groups)
 }
 
 // Reads one part of the tasks' runs so far, as if its cycles were a single task's whole run.
@@ -402,7 +329,7 @@ pub fn Juggler.read_part(self, tasks: Tasks, part: Part, wanted: [Event]) -> Rea
 
   @check_measured(wanted)
   proof history.all_miss_at_most(chosen, @rounds, wanted)
-  reading.take_reading(@pooled(tasks, part), @rounds, wanted)
+  reading.take_reading(@roster.pooled(tasks, part, @rounds), @rounds, wanted)
 }
 
 // Reads every group for one part of the tasks' runs.
@@ -411,7 +338,7 @@ pub fn Juggler.report_part(self, tasks: Tasks, part: Part) -> Report {
 
   claim report.is_true_report(result, @chosen(tasks, part), @rounds, @groups)
 
-  report.take_report(@pooled(tasks, part), @rounds, @groups)
+  report.take_report(@roster.pooled(tasks, part, @rounds), @rounds, @groups)
 }
 
 // How many times the tasks have entered the region, including visits that are still under way.
@@ -420,18 +347,11 @@ pub fn Juggler.entry_count(self, tasks: Tasks, region: Region) -> Int {
 
   claim result == @chosen_entries(tasks, region)
 
-  ended = if tasks is :all { @ended.entry_count(region) } else { 0 }
-  ended + @slots_of(tasks).sum(slot => account_at(@slots, slot).marks.entry_count(region))
+  @roster.entry_count(tasks, region)
 }
 
 // Whether the tasks are all this Juggler's.
-pub fn Juggler.has_tasks(self, tasks: Tasks) -> Bool {
-  match tasks {
-    :one(task) => @has_task(task)
-    :listed(list) => list.all(task => @has_task(task))
-    :all => true
-  }
-}
+pub fn Juggler.has_tasks(self, tasks: Tasks) -> Bool { @roster.has_all(tasks) }
 
 // Whether the part's region, if it has one, is this Juggler's.
 pub fn Juggler.has_part(self, part: Part) -> Bool {
@@ -441,48 +361,9 @@ pub fn Juggler.has_part(self, part: Part) -> Bool {
   }
 }
 
-fn account_at(slots: [Account?], slot: Int) -> edit Account {
-  slots[slot] else panic("a task that hasn't ended has an account")
-}
-
 fn Juggler.check_measured(self, wanted: [Event]) fails NotMeasured {
   if not @rounds.any(round => has_counters(round.assignment, wanted)) {
     fail NotMeasured { events: wanted }
-  }
-}
-
-fn Juggler.pooled(self, tasks: Tasks, part: Part) -> Ledger {
-  proved require @has_tasks(tasks)
-
-  claim result.past == @chosen(tasks, part) and result.has_true_tallies(@rounds)
-
-  var pool = if tasks is :all { @ended.ledger(part, @rounds) } else { Ledger(@rounds) }
-  slots = @slots_of(tasks)
-  for at, slot in slots {
-    invariant pool.past == in_part(@ended_past(tasks) + @pasts(slots[..at]), part)
-
-    spec before = pool
-    added = account_at(@slots, slot).ledger(part)
-    pool.add(added)
-    proof ledger.pooling_keeps_true(pool, before, added, @rounds)
-  }
-
-  pool
-}
-
-fn Juggler.slots_of(self, tasks: Tasks) -> List<Int> {
-  proved require @has_tasks(tasks)
-
-  claim result == @chosen_slots(tasks) by { lists_chosen_slots(self, result, tasks, @slots.size) }
-
-  match tasks {
-    :one(task) => [task.slot]
-    :listed(list) => {
-      var slots = stand_ins.sorted(list.map(task => Int(task.slot)))
-      slots.dedup()
-      slots
-    }
-    :all => List.filled_by(@slots.size, slot => slot).filter(slot => @slots[slot] is not none)
   }
 }
 
@@ -491,11 +372,11 @@ fn Juggler.slots_of(self, tasks: Tasks) -> List<Int> {
 pub type Cycle = history.Cycle
 
 // How many tasks have been added, including the ended ones.
-pub spec fn Juggler.task_count(self) -> Int { @tasks_added }
+pub spec fn Juggler.task_count(self) -> Int { @roster.tasks_added }
 
 // The Juggler doesn't have the task, and won't give its index to any later one.
 pub spec fn Juggler.is_gone(self, task: Task) -> Bool {
-  not @has_task(task) and task.index < @tasks_added
+  not @has_task(task) and task.index < @task_count()
 }
 
 pub spec fn Juggler.turn_length(self) -> Int { @turn_cycles }
@@ -513,20 +394,20 @@ pub spec fn Juggler.always_counts(self, event: Event) -> Bool {
 
 // Every cycle that the task has run. This and the next three are only for a task that's still
 // going.
-pub spec fn Juggler.past(self, task: Task) -> [Cycle] { @past_at(task.slot) }
+pub spec fn Juggler.past(self, task: Task) -> [Cycle] { @roster.past(task) }
 
 // The regions that the task is in, outermost first.
-pub spec fn Juggler.nest(self, task: Task) -> [Region] {
-  if @held_at(task.slot) is some(held) { held.marks.nest } else { [] }
-}
+pub spec fn Juggler.nest(self, task: Task) -> [Region] { @roster.nest(task) }
 
 // The region of each entry that the task has made.
-pub spec fn Juggler.entered(self, task: Task) -> [Region] { @entered_at(task.slot) }
+pub spec fn Juggler.entered(self, task: Task) -> [Region] { @roster.entered(task) }
 
 // The task's rotation before it drew any turn.
 spec fn Juggler.initial(self, task: Task) -> Rotation? {
-  if @held_at(task.slot) is some(held) { held.initial } else { none }
+  if @roster.held(task) is some(held) { held.initial } else { none }
 }
+
+internal spec fn Juggler.all_tasks(self) -> Roster { @roster }
 
 internal spec fn Juggler.all_groups(self) -> [Group] { @groups }
 
@@ -536,75 +417,22 @@ pub spec fn Juggler.all_regions(self) -> [Region] { @regions }
 
 // No cycle has passed, no turn has moved and no other task has changed.
 spec fn Juggler.differs_only_in_marks(self, before: Juggler, task: Task) -> Bool {
-  @groups == before.groups
-    and identical(@rounds, before.rounds)
-    and @turn_cycles == before.turn_cycles
-    and @seed == before.seed
-    and identical(@meter, before.meter)
-    and @regions == before.regions
-    and @tasks_added == before.tasks_added
-    and @free_slots == before.free_slots
-    and identical(@ended, before.ended)
-    and @slots.size == before.slots.size
-    and @held_at(task.slot) is some(now)
-    and before.held_at(task.slot) is some(earlier)
+  identical(self, Juggler { ..before, roster: @roster })
+    and @roster.changes_only(before.roster, task)
+    and @roster.held(task) is some(now)
+    and before.roster.held(task) is some(earlier)
     and now.has_same_run(earlier)
-    and @keeps_other_slots(before, task)
     and every each: Task {
       @has_task(each) == before.has_task(each) and @past(each) == before.past(each)
     }
 }
 
-spec fn Juggler.keeps_other_slots(self, before: Juggler, task: Task) -> Bool {
-  every slot: Int {
-    slot == task.slot or identical(@held_at(slot), before.held_at(slot))
-  }
-}
-
 // The cycles that the tasks have run in this part, one task after another.
 pub spec fn Juggler.chosen(self, tasks: Tasks, part: Part) -> [Cycle] {
-  in_part(@ended_past(tasks) + @pasts(@chosen_slots(tasks)), part)
+  @roster.chosen(tasks, part)
 }
 
 // How many times the tasks have entered the region.
 pub spec fn Juggler.chosen_entries(self, tasks: Tasks, region: Region) -> Int {
-  ended = if tasks is :all { @ended.entered.count_of(region) } else { 0 }
-  ended + @chosen_slots(tasks).sum(slot => @entered_at(slot).count_of(region))
-}
-
-spec fn Juggler.ended_past(self, tasks: Tasks) -> [Cycle] {
-  if tasks is :all { @ended.past } else { [] }
-}
-
-// The slot of each chosen task that's still going, once.
-spec fn Juggler.chosen_slots(self, tasks: Tasks) -> [Int] { @chosen_below(tasks, @slots.size) }
-
-spec fn Juggler.chosen_below(self, tasks: Tasks, end: Int) -> [Int] {
-  range_list(0, end).filter(slot => @is_chosen(tasks, slot))
-}
-
-spec fn Juggler.is_chosen(self, tasks: Tasks, slot: Int) -> Bool {
-  @held_at(slot) is some(held) and tasks.includes(held.index)
-}
-
-pub spec fn Tasks.includes(self, index: Int) -> Bool {
-  match self {
-    :one(task) => task.index == index
-    :listed(list) => any task in list { task.index == index }
-    :all => true
-  }
-}
-
-spec fn Juggler.pasts(self, slots: [Int]) -> [Cycle] { slots.flat_map(slot => @past_at(slot)) }
-
-spec fn Juggler.past_at(self, slot: Int) -> [Cycle] {
-  if @held_at(slot) is some(held) { held.whole.past } else { [] }
-}
-
-spec fn Juggler.entered_at(self, slot: Int) -> [Region] {
-  if @held_at(slot) is some(held) { held.marks.entered } else { [] }
-}
-
-spec fn Juggler.held_at(self, slot: Int) -> Account? {
-  if 0 <= slot < @slots.size { @slots[slot] } else { none }
+  @roster.chosen_entries(tasks, region)
 }

@@ -225,11 +225,3 @@ test "tasks that end in any order get what a cycle-by-cycle version sees" (seed:
     compare_parts(counters, :listed(list), list.map(each => plain[each.index]))
   }
 }
-
-test "an ended task is refused even if the next one in its slot has the same stamp" {
-  var counters = Juggler([])
-  ended = counters.add_task()
-  counters.end_task(ended)
-  next = counters.add_task()
-  expect next.slot == ended.slot and not counters.has_task(Task { ..ended, stamp: next.stamp })
-}

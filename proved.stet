@@ -9,6 +9,7 @@ import ./juggler {
 }
 import ./reading { reading_ignores_order }
 import ./report { report_ignores_order }
+import ./roster
 
 // Any number of tasks run slices of work, in any order. We follow the one that's numbered `ours`.
 pub data Session {
@@ -111,7 +112,7 @@ pub fn breakdown(counters: Juggler, regions: [Region], tasks: Tasks, events: [Ev
   whole = counters.read_part(tasks, :whole, events)
   outside = counters.read_part(tasks, :outside, events)
   var own = List<Reading>()
-  proof juggler.parts_are_of_whole(counters, tasks)
+  proof roster.parts_are_of_whole(counters.all_tasks(), tasks, regions)
   prove owned_before(run, 0) == counters.chosen(tasks, :outside)
   for at, region in regions {
     invariant owned_before(run, at).size

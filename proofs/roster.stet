@@ -1,32 +1,32 @@
-part of juggler
+part of roster
 
 // A rising list of the chosen tasks' slots has each of them once.
-proof fn lists_chosen_slots(counters: Juggler, slots: [Int], tasks: Tasks, count: Int) {
+proof fn lists_chosen_slots(roster: Roster, slots: [Int], tasks: Tasks, count: Int) {
   require count >= 0, slots.strictly_sorted((a, b) => a < b)
-  require every slot in slots { 0 <= slot < count and counters.is_chosen(tasks, slot) }
+  require every slot in slots { 0 <= slot < count and roster.is_chosen(tasks, slot) }
   require every slot in 0..count {
-    if counters.is_chosen(tasks, slot) { slots.has(slot) }
+    if roster.is_chosen(tasks, slot) { slots.has(slot) }
   }
 
   decreases count
 
-  claim slots == counters.chosen_below(tasks, count)
+  claim slots == roster.chosen_below(tasks, count)
 
   if count > 0 {
-    if counters.is_chosen(tasks, count - 1) {
+    if roster.is_chosen(tasks, count - 1) {
       // The list rises, so that slot can only be its last.
       prove slots.last() == count - 1
-      lists_chosen_slots(counters, slots[..slots.size - 1], tasks, count - 1)
+      lists_chosen_slots(roster, slots[..slots.size - 1], tasks, count - 1)
     } else {
-      lists_chosen_slots(counters, slots, tasks, count - 1)
+      lists_chosen_slots(roster, slots, tasks, count - 1)
     }
   }
 }
 
 // What one task ran joins the cycles of the chosen tasks in the first few slots, just once.
-proof fn work_joins_chosen(
-  before: Juggler,
-  after: Juggler,
+proof fn work_joins_first_slots(
+  before: Roster,
+  after: Roster,
   task: Task,
   piece: Work,
   tasks: Tasks,
@@ -57,7 +57,7 @@ proof fn work_joins_chosen(
   )
 
   if few > 0 {
-    work_joins_chosen(before, after, task, piece, tasks, part, few - 1)
+    work_joins_first_slots(before, after, task, piece, tasks, part, few - 1)
     history.work_joins_part(before.past(task), after.past(task), piece, after.nest(task), part)
     earlier = after.chosen_below(tasks, few - 1)
     if after.is_chosen(tasks, few - 1) {
@@ -68,9 +68,32 @@ proof fn work_joins_chosen(
   }
 }
 
+pub proof fn work_joins_chosen(
+  before: Roster,
+  after: Roster,
+  task: Task,
+  piece: Work,
+  tasks: Tasks,
+  part: Part,
+) {
+  require before.has(task), after.has(task), after.changes_only(before, task)
+  require before.past(task).is_prefix_of(after.past(task))
+  require history.gains(before.past(task), after.past(task), piece, true)
+  require stays_in(after.past(task), before.past(task).size, after.nest(task))
+
+  claim history.gains(
+    before.chosen(tasks, part),
+    after.chosen(tasks, part),
+    piece,
+    tasks.includes(task.index) and part.covers(after.nest(task)),
+  )
+
+  work_joins_first_slots(before, after, task, piece, tasks, part, after.slots.size)
+}
+
 // The tasks in the first few slots lose just the cycles and entries of the one that ended.
-proof fn empties_one_slot(before: Juggler, after: Juggler, task: Task, few: Int) {
-  require few >= 0, before.has_task(task)
+proof fn empties_one_slot(before: Roster, after: Roster, task: Task, few: Int) {
+  require few >= 0, before.has(task)
   require after.held_at(task.slot) is none, after.keeps_other_slots(before, task)
   decreases few
 
@@ -97,25 +120,24 @@ proof fn empties_one_slot(before: Juggler, after: Juggler, task: Task, few: Int)
 }
 
 // An empty slot adds nothing, so it makes no difference that it isn't chosen.
-proof fn takes_one_more_slot(counters: Juggler, at: Int) {
+proof fn takes_one_more_slot(roster: Roster, at: Int) {
   require at >= 0
 
-  spec fewer = counters.chosen_below(:all, at)
-  spec more = counters.chosen_below(:all, at + 1)
+  spec fewer = roster.chosen_below(:all, at)
+  spec more = roster.chosen_below(:all, at + 1)
 
-  claim counters.pasts(more) == counters.pasts(fewer) + counters.past_at(at)
+  claim roster.pasts(more) == roster.pasts(fewer) + roster.past_at(at)
   claim every region: Region {
-    more.sum(slot => counters.entered_at(slot).count_of(region))
-      == fewer.sum(slot => counters.entered_at(slot).count_of(region))
-        + counters.entered_at(at).count_of(region)
+    more.sum(slot => roster.entered_at(slot).count_of(region))
+      == fewer.sum(slot => roster.entered_at(slot).count_of(region))
+        + roster.entered_at(at).count_of(region)
   }
 
-  if counters.is_chosen(:all, at) { prove more == fewer + [at] } else { prove more == fewer }
+  if roster.is_chosen(:all, at) { prove more == fewer + [at] } else { prove more == fewer }
 }
 
-proof fn ending_keeps_cycles(before: Juggler, after: Juggler, task: Task, part: Part) {
-  require before.has_task(task), after.slots.size == before.slots.size
-  require after.held_at(task.slot) is none, after.keeps_other_slots(before, task)
+pub proof fn ending_keeps_cycles(before: Roster, after: Roster, task: Task, part: Part) {
+  require before.has(task), after.held(task) is none, after.ends_only(before, task)
   require after.ended.past == before.ended.past + before.past(task)
 
   claim is_permutation(after.chosen(:all, part), before.chosen(:all, part))
@@ -126,11 +148,22 @@ proof fn ending_keeps_cycles(before: Juggler, after: Juggler, task: Task, part: 
   prove is_permutation(now, was)
 }
 
-internal proof fn parts_are_of_whole(counters: Juggler, tasks: Tasks) {
-  spec run = counters.chosen(tasks, :whole)
+pub proof fn ending_keeps_entries(before: Roster, after: Roster, task: Task, region: Region) {
+  require before.has(task), after.held(task) is none, after.ends_only(before, task)
+  require after.ended.entered == before.ended.entered + before.entered(task)
 
-  claim every part: Part { counters.chosen(tasks, part) == in_part(run, part) }
-  claim every cycle in run { regions.are_among(cycle.nest, counters.regions) }
+  claim after.chosen_entries(:all, region) == before.chosen_entries(:all, region)
 
-  prove run == counters.ended_past(tasks) + counters.pasts(counters.chosen_slots(tasks))
+  empties_one_slot(before, after, task, after.slots.size)
+}
+
+pub proof fn parts_are_of_whole(roster: Roster, tasks: Tasks, known: [Region]) {
+  require roster.keeps_to(known)
+
+  spec run = roster.chosen(tasks, :whole)
+
+  claim every part: Part { roster.chosen(tasks, part) == in_part(run, part) }
+  claim every cycle in run { are_among(cycle.nest, known) }
+
+  prove run == roster.ended_past(tasks) + roster.pasts(roster.chosen_slots(tasks))
 }

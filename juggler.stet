@@ -3,22 +3,26 @@
 // Make a Juggler from groups of events, add tasks, run their work in any order, and then take
 // readings. Tasks can mark regions, to have those read separately. Ending a task frees its room.
 // README.md has examples.
+//
+// This file has the public calls and their claims, and terms.stet defines the claims' terms.
 
 pub module
+
+part terms
 
 import ./account
 import ./assignments { counts, counts_all, has_counters, is_legal }
 import ./events
 import ./figures
 import ./groups
-import ./history { goes_on_with, happened, in_part, stays_in }
+import ./history { goes_on_with, happened, stays_in }
 import ./meter { Meter, Round }
+import ./planner { plan }
 import ./reading
 import ./regions
 import ./report
 import ./roster { Roster }
 import ./rotation { Rotation }
-import ./planner { plan }
 import ./work
 
 pub type Counter = events.Counter
@@ -133,6 +137,7 @@ pub fn Juggler.new(
 // is rotated and every figure is exact.
 pub fn Juggler.round_count(self) -> Size { @rounds.size }
 
+// Returns a new task, which is only good for this Juggler.
 pub fn Juggler.add_task(edit self) -> Task uses Random {
   claim @has_task(result) and not (old self).has_task(result)
   claim every other: Task {
@@ -187,6 +192,7 @@ pub fn Juggler.end_task(edit self, task: Task) {
 // otherwise.
 pub fn Juggler.has_task(self, task: Task) -> Bool { @roster.has(task) }
 
+// Returns a new region, which any of this Juggler's tasks may enter.
 pub fn Juggler.add_region(edit self) -> Region uses Random {
   claim @has_region(result) and not (old self).has_region(result)
   claim identical(self, Juggler { ..old self, regions: old @regions + [result] })
@@ -277,6 +283,10 @@ pub fn Juggler.run(edit self, task: Task, piece: Work) {
 
 // Reads the task's counts so far, over the cycles in which all of these events were on the
 // counters. A group's events, or some of them, can always be read.
+//
+// This gives what `read_part(:one(task), :whole, wanted)` does, but it reads the task's tallies in
+// place, where pooling would copy them all. It can also claim that no group is starved, which is
+// only true of one task's whole run.
 pub fn Juggler.read(self, task: Task, wanted: [Event]) -> Reading fails NotMeasured {
   require @has_task(task)
 
@@ -301,7 +311,7 @@ pub fn Juggler.read(self, task: Task, wanted: [Event]) -> Reading fails NotMeasu
   reading.take_reading(@roster.account(task).whole, @rounds, wanted)
 }
 
-// Reads every group for the task.
+// Reads every group for the task. It stands apart from `report_part` to save the same copying.
 pub fn Juggler.report(self, task: Task) -> Report {
   require @has_task(task)
 
@@ -365,74 +375,4 @@ fn Juggler.check_measured(self, wanted: [Event]) fails NotMeasured {
   if not @rounds.any(round => has_counters(round.assignment, wanted)) {
     fail NotMeasured { events: wanted }
   }
-}
-
-// The claims above are written in these terms.
-
-pub type Cycle = history.Cycle
-
-// How many tasks have been added, including the ended ones.
-pub spec fn Juggler.task_count(self) -> Int { @roster.tasks_added }
-
-// The Juggler doesn't have the task, and won't give its index to any later one.
-pub spec fn Juggler.is_gone(self, task: Task) -> Bool {
-  not @has_task(task) and task.index < @task_count()
-}
-
-pub spec fn Juggler.turn_length(self) -> Int { @turn_cycles }
-
-// How many times a task gets through all the rounds in this many cycles.
-pub spec fn Juggler.laps(self, cycles: Int) -> Int { cycles / (@rounds.size * @turn_cycles) }
-
-pub spec fn Juggler.can_read(self, wanted: [Event]) -> Bool {
-  any round in @rounds { counts_all(round.assignment, wanted) }
-}
-
-pub spec fn Juggler.always_counts(self, event: Event) -> Bool {
-  every round in @rounds { counts(round.assignment, event) }
-}
-
-// Every cycle that the task has run. This and the next three are only for a task that's still
-// going.
-pub spec fn Juggler.past(self, task: Task) -> [Cycle] { @roster.past(task) }
-
-// The regions that the task is in, outermost first.
-pub spec fn Juggler.nest(self, task: Task) -> [Region] { @roster.nest(task) }
-
-// The region of each entry that the task has made.
-pub spec fn Juggler.entered(self, task: Task) -> [Region] { @roster.entered(task) }
-
-// The task's rotation before it drew any turn.
-spec fn Juggler.initial(self, task: Task) -> Rotation? {
-  if @roster.held(task) is some(held) { held.initial } else { none }
-}
-
-internal spec fn Juggler.all_tasks(self) -> Roster { @roster }
-
-internal spec fn Juggler.all_groups(self) -> [Group] { @groups }
-
-internal spec fn Juggler.all_rounds(self) -> [Round] { @rounds }
-
-pub spec fn Juggler.all_regions(self) -> [Region] { @regions }
-
-// No cycle has passed, no turn has moved and no other task has changed.
-spec fn Juggler.differs_only_in_marks(self, before: Juggler, task: Task) -> Bool {
-  identical(self, Juggler { ..before, roster: @roster })
-    and @roster.changes_only(before.roster, task)
-    and @roster.held(task) is some(now)
-    and before.roster.held(task) is some(earlier)
-    and now.has_same_run(earlier)
-    and every each: Task {
-      @has_task(each) == before.has_task(each) and @past(each) == before.past(each)
-    }
-}
-
-// The cycles that the tasks have run in this part, one task after another.
-pub spec fn Juggler.chosen(self, tasks: Tasks, part: Part) -> [Cycle] {
-  @roster.chosen(tasks, part)
-}
-
-// How many times the tasks have entered the region.
-pub spec fn Juggler.chosen_entries(self, tasks: Tasks, region: Region) -> Int {
-  @roster.chosen_entries(tasks, region)
 }

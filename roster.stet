@@ -46,8 +46,9 @@ pub type Roster {
   claim @free_slots.all_distinct(slot => slot) and every slot in @free_slots { slot < @slots.size }
   claim every slot, held in @slots { (held is none) == @free_slots.has(slot) }
 
-pub fn Roster.new() -> Roster { Roster {} }
+pub inline fn Roster.new() -> Roster { Roster {} }
 
+// The task takes a free slot, if there is one.
 pub inline fn Roster.add(edit self, rounds: [Round], take rotation: Rotation) -> Task uses Random {
   proved require rotation.round_count() == rounds.size and rotation.starts_lap()
 
@@ -60,6 +61,7 @@ pub inline fn Roster.add(edit self, rounds: [Round], take rotation: Rotation) ->
   Task { index, stamp, slot }
 }
 
+// Moves the task's counts to the archive, and frees its slot.
 pub inline fn Roster.end(edit self, task: Task, rounds: [Round]) {
   proved require @has(task) and @is_true(rounds)
 
@@ -76,13 +78,14 @@ pub fn Roster.has(self, task: Task) -> Bool {
     and held.stamp == task.stamp
 }
 
+// The caller has to know that the Roster has the task, since only its slot is looked at.
 pub fn Roster.account(self, task: Task) -> edit Account { account_at(edit @slots, task.slot) }
 
 fn account_at(slots: [Tenant?], slot: Int) -> edit Account {
   (slots[slot] else panic("a task that hasn't ended has an account")).account
 }
 
-// The claims about one task are written in these terms, and pooling.stet has those for many.
+// The claims about slots and single tasks use these terms, and pooling.stet has those for many.
 
 // Each account has a tally for each round.
 pub spec fn Roster.is_for(self, rounds: [Round]) -> Bool {

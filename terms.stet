@@ -65,7 +65,7 @@ spec fn Juggler.differs_only_in_marks(self, before: Juggler, task: Task) -> Bool
     }
 }
 
-// These three let the laws in proved.stet name private fields.
+// These three let the laws of proved.stet name private fields.
 internal spec fn Juggler.all_tasks(self) -> Roster { @roster }
 
 internal spec fn Juggler.all_groups(self) -> [Group] { @groups }

@@ -6,8 +6,8 @@ None.
 ## Rules that must always hold
 1. The events of one group are counted over exactly the same cycles.
 2. A reading's counts are just what happened in those of the chosen cycles in which all of its events
-   were on, whatever the wraps and switches. So an event that was on throughout, as a pinned one is,
-   has its exact total in a reading of that event alone and in the report, for any tasks and regions.
+   were on, whatever the wraps and switches. So a pinned group is exact for any tasks and in every
+   region. So is any event that was on throughout, in a reading of that event alone and in the report.
 3. A group that can never fit is refused at the start, and a group that can fit is never refused.
 4. A figure passes for certain only if it was observed for all the cycles that it's about: a task's
    whole run, or the chosen cycles. That goes for an exact figure, and for a ratio that's plain
@@ -25,11 +25,6 @@ None.
 10. An ended task stays refused, however many tasks are added later.
 
 ## Other rules
-- The processor stands still while its counters are being read or reassigned, so measuring costs a task
-  no simulated cycles.
-- A task's laps are counted from its first cycle, and it resumes its turn where it left off.
-- Groups that have an event in common share its counter when both are on, but each keeps to its own
-  cycles. So they may give different estimates of it, even if it was on for the whole run.
 - Spare counters in a round go to the groups that have had the fewest turns, so some groups are
   observed for longer than others.
 - A refusal names one group, by its index from 0. Pinned groups are checked first, in order.

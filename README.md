@@ -1,13 +1,21 @@
 # juggler
-A Stet package that shares a simulated processor's four 16-bit event counters among many
-measurements. It matches groups of events to the counters that can count them, rotates the groups,
-extends the wrapping counts and saves them at each task switch. Every figure says how long it was
-really observed, and whether it's an estimate. Figures can be for a region of code, and for many
-tasks together.
+This Stet package lets you take many measurements of a simulated processor that has only four event
+counters. You say which events you want, such as instructions and cache misses, and run your tasks'
+work. The package shares the counters out, and gives you totals and ratios for each task, for a region
+of code, or for many tasks together. Every figure says how long it was really observed, and whether
+it's exact or an estimate.
 
-## Use it
-Add it to your project with `stet add PATH_TO_THIS_FOLDER perf/juggler`. Then put `may use Random`
-below its entry in your package.stet, since each task and region gets a random stamp.
+## Get started
+Make a project, and add the package to it. It needs `may use Random` below its entry in package.stet,
+since each task and region gets a random stamp.
+
+```sh
+stet new . tool empty
+stet add PATH_TO_THIS_FOLDER perf/juggler
+echo '  may use Random' >>package.stet
+```
+
+Put this in src/main.stet, and run it with `stet run`. It measures five events for two tasks.
 
 ```stet
 import perf/juggler { Group, Juggler, Work }
@@ -43,12 +51,45 @@ group  event               total  figure       cycles observed
 
 backup's miss rate: ~0.7500
 ```
-demo/main.stet takes thirty measurements of three tasks, and sets estimates beside the truth. Build
-it with `stet build demo/main.stet -o tmp/demo`, and run `tmp/demo`.
 
+A `~` marks an estimate. Instructions were counted all the time, so their total is exact. The other two
+groups took turns, so each was observed for about half of the cycles, and scaled up to the whole run.
+
+demo/main.stet takes thirty measurements of three tasks, and sets estimates beside the truth. To see it,
+run `stet run demo/main.stet` in this folder.
+
+## How it works
+The processor is the package's own, and you supply the work that runs on it. It has thirty events and
+four counters of 16 bits, each of which can count only certain events. events.stet lists the events, the
+counters that each can use and its top speed. The package extends the counts as they wrap, and saves
+them at each task switch. The processor stands still while its counters are read or reassigned, so
+measuring costs a task no simulated cycles.
+
+You put related events in a *group*, and they're always counted over exactly the same cycles. That's
+what makes their ratios meaningful. A group that could never fit on the counters is refused at the start.
+
+The groups are packed into *rounds*. A round is one setting of the four counters, which counts one or
+more whole groups. If all of the groups fit at once, there's one round and every figure is exact.
+Otherwise the rounds are *rotated*: each stays on the counters for a *turn*, which is a fixed number of
+a task's cycles, and then gives way to another.
+
+If you *pin* a group, it's in every round, so its totals are exact. That leaves fewer counters for the
+other groups, and one that can't fit beside the pinned groups is refused.
+
+Groups that have an event in common share its counter when both are on, but each keeps to its own
+cycles. So they may give different estimates of it, even if it was on for the whole run. In that case,
+read the event alone to get its exact total.
+
+A task's own cycles fall into *laps*, counted from its first cycle, and every round has one turn in each
+lap. A task that's switched out resumes its turn where it left off. The order of the turns is drawn
+afresh for each lap of each task, so a loop can't keep step with it, and short tasks see different
+groups. Runs still repeat: with the same groups and *seed*, a lap's order depends only on which lap it
+is, and on how many tasks were added before this one.
+
+## The calls
 | Call | What it does |
 |-|-|
-| `Juggler(groups, turn_cycles, seed)` | Packs the groups into *rounds*, which take turns on the counters. A turn is 10,007 cycles unless you say otherwise. The seed decides the order of the turns. It's any Int, and 0 unless you give one. The call fails with `NeverFits` if a group can't fit, by itself or beside the pinned groups, which are in every round. |
+| `Juggler(groups, turn_cycles, seed)` | Packs the groups into rounds. A turn is 10,007 cycles unless you say otherwise. The seed is any Int, and 0 unless you give one. The call fails with `NeverFits` if a group can't fit, by itself or beside the pinned groups. |
 | `Work(cycles, counts)` | Describes a stretch of execution, with its events spread evenly. It fails with `TooFrequent` if the processor couldn't go that fast. |
 | `add_task()` | Returns a new task, which is only good for this Juggler. |
 | `end_task(task)` | Ends the task and any visits that it has under way, and frees its room for later tasks. What it ran stays in the figures for [all tasks](#regions-and-many-tasks). It takes no simulated cycles. |
@@ -56,7 +97,7 @@ it with `stet build demo/main.stet -o tmp/demo`, and run `tmp/demo`.
 | `run(task, work)` | Switches to the task, runs the work and saves the counts. |
 | `read(task, events)` | Returns a `Reading` of the task so far, over the cycles in which all of those events were on. It fails with `NotMeasured` if they never share a round, so put related events in one group. |
 | `report(task)` | Returns a `Reading` for each group, and prints as a table. If rotated groups keep an event on for the whole run between them, its exact total is added, under the group `any`. |
-| `round_count()` | The number of turns in a *lap*. A task has seen every group after its first lap. |
+| `round_count()` | Returns the number of rounds, and so of turns in a lap. A task has seen every group after its first lap. |
 
 A `Reading` has the `coverage` (cycles observed, and cycles run), the unscaled `counts`, and these:
 
@@ -65,41 +106,10 @@ A `Reading` has the `coverage` (cycles observed, and cycles run), the unscaled `
 | `total(event)` | `:exact(n)`, `:estimate(e)` or `:unobserved`. An estimate has a `value`, and the bounds `at_least` and `at_most`. |
 | `ratio(a, b)`, `per_cycle(event)` | `:exact(x)`, `:estimate(x)` or `:unobserved`. If the divisor was 0, it's `:undefined` when every cycle was observed, or there were none. When only some were, it's `:undefined_estimate`, which prints as `~undefined`: the divisor may have happened in the others. |
 
-A task's own cycles fall into laps, in which every round has one turn. The order is drawn afresh for
-each lap of each task, so a loop can't keep step with it, and short tasks see different groups. Runs
-still repeat: with the same groups and seed, a lap's order depends only on which lap it is, and on how
-many tasks were added before this one.
-
-A round can come first in one lap and last in the next. So a group can go unobserved for up to
-2 × (`round_count()` − 1) turns in a row, which is 220,154 of a task's cycles with the demo's 12
-rounds. At the start of a task it's at most half of that.
-
-An estimate supposes that the task behaved the same while its group was off. Chance can fool it, as
-when a burst is rare or a run is short. Another seed, as in `Juggler(groups, seed: 1)`, gives a second
-opinion on that.
-
-A run that stops partway through a lap can be skewed as well, which averaging over seeds doesn't cure.
-The skew fades with more laps. **So [read short tasks together](#regions-and-many-tasks), and don't add
-or average their estimates.** Say that 100,000 tasks with the demo's groups each idle for a lap, and
-then have 1,000 `l3_misses` in one more turn. Read together, they give 99% of the truth, but their own
-estimates add up to 54%. That's 69% if they idle for two laps, and 90% for ten.
-
-An estimate's bounds suppose only the processor's top speed, so they always hold, and are wide. Pin a
-group if you need its exact totals, and read it by itself: a reading that also has a rotated event
-covers only that event's cycles.
-
-You can plan at build time, by keeping a Juggler in a `const` and adding tasks to a copy of it. Stet has
-one limit there. It won't prove or release the program if working that constant out calls a function of
-yours that has a `require`, and that leads to std's `has`, `find` or `sorted`, or prints a report. It
-blames one of this package's claims. To get round that, write `proved require` there instead, or do
-that function's work in a constant of its own.
-
-events.stet lists the thirty events, the counters that each can use and its top speed.
-
 ## Regions, and many tasks
-To see where the cycles go, have tasks enter and leave *regions* between their pieces of work. Each of
-these tasks is too short to see every group, but together they do. Each is ended when it's done, so the
-memory doesn't grow with their number.
+To see where the cycles go, have tasks enter and leave *regions* between their pieces of work. In this
+example, each task is too short to see every group, but together they do. Each is ended when it's done,
+so the memory doesn't grow with their number.
 
 ```stet
 import perf/juggler { Group, Juggler, Part, Work }
@@ -176,6 +186,25 @@ Marking takes no simulated cycles and never moves a turn, so it changes no figur
 **A short or rare region may therefore never see some group,** however long its task runs, and that
 group's events are then `:unobserved` there. Read it over more visits or tasks, or pin the group.
 
+## How far to trust an estimate
+An estimate supposes that the task behaved the same while its group was off. Chance can fool it, as
+when a burst is rare or a run is short. Another seed, as in `Juggler(groups, seed: 1)`, gives a second
+opinion on that.
+
+A run that stops partway through a lap can be skewed as well, which averaging over seeds doesn't cure.
+The skew fades with more laps. **So [read short tasks together](#regions-and-many-tasks), and don't add
+or average their estimates.** Say that 100,000 tasks with the demo's groups each idle for a lap, and
+then have 1,000 `l3_misses` in one more turn. Read together, they give 99% of the truth, but their own
+estimates add up to 54%. That's 69% if they idle for two laps, and 90% for ten.
+
+A round can come first in one lap and last in the next. So a group can go unobserved for up to
+2 × (`round_count()` − 1) turns in a row, which is 220,154 of a task's cycles with the demo's 12
+rounds. At the start of a task it's at most half of that.
+
+An estimate's bounds suppose only the processor's top speed, so they always hold, and are wide. Pin a
+group if you need its exact totals, and read it by itself: a reading that also has a rotated event
+covers only that event's cycles.
+
 ## Sharing a Juggler in a server
 **Any late call on an ended task panics, and if requests share the Juggler, that can stop the whole
 program and lose every count.** Stet ends a program on a panic in a shared edit, such as `run`, `enter`,
@@ -212,6 +241,13 @@ fn main() {
 
 Guard any other call that may come late in the same way. `has_tasks` asks it of a list.
 
+## Keeping a Juggler in a constant
+You can plan at build time, by keeping a Juggler in a `const` and adding tasks to a copy of it. Stet has
+one limit there. It won't prove or release the program if working that constant out calls a function of
+yours that has a `require`, and that leads to std's `has`, `find` or `sorted`, or prints a report. It
+blames one of this package's claims. To get round that, write `proved require` there instead, or do
+that function's work in a constant of its own.
+
 ## Speed
 A task switch reads each counter once and adds to one record. It never clears or restores a count.
 The end of a turn draws just the next round, so no switch pays for shuffling a whole lap. Nor does it
@@ -231,7 +267,7 @@ the processor:
 | The same with 22,304 rounds | about 0.5 ms |
 | A region's report for 100,000 tasks, with 10 rounds | 55 ms |
 | Ending a task that entered no region, with 10 rounds | about 100 ns |
-| The same if it entered 2 regions | about 300 ns |
+| The same if it entered 2 regions | about 550 ns |
 | The same with 1,000 regions | about 0.5 ms |
 | The same with 2 regions and 22,304 rounds | about 1.6 ms, or 1 ms on an idle machine |
 | A run of 10^12 cycles, in which a counter wraps 122 million times | 8 s |
@@ -254,12 +290,13 @@ tasks are already added up, so together they cost as much as one.
 
 A task's memory is kept until it ends, and the rest as long as the Juggler lives. Repeating a visit
 takes no more, and a task takes none for a region that it never entered. With the demo's groups,
-200,000 of the requests above take under 1 MB, or about 750 MB if they aren't ended.
+200,000 requests like those in the [example of regions](#regions-and-many-tasks) take under 1 MB, or about
+750 MB if they aren't ended.
 
 ## What's proved
 The proofs compare each count with a record of every cycle that its task ran (history.stet), which the
-running program doesn't keep. proved.stet states the main results. They hold for any number of tasks
-and any seed. The numbers in brackets are those of the rules in NOTES.md.
+running program doesn't keep. They hold for any number of tasks and any seed. The numbers in brackets are
+those of the rules in NOTES.md, and proved.stet says where to find the laws and claims for each.
 
 Planning:
 - A group is refused exactly when no setting of the counters could count it beside the pinned groups.
@@ -321,6 +358,7 @@ truth, beyond a total's bounds. An estimated ratio has no bounds.
 - Overflow of the 64-bit totals, which would take at least 2^60 cycles.
 
 ## What's only tested
+- That this page's three programs run as they're written, and print what's shown.
 - The data sheet, against a second copy that's laid out by counter and by speed.
 - That every round is equally likely to get each place in a lap, whatever happened in other laps and
   tasks or with the next seed, and so that a long loop's estimates come near the truth.
@@ -331,7 +369,7 @@ truth, beyond a total's bounds. An estimated ratio has no bounds.
 - That requests which share a Juggler can race to end a task if they ask first, as shown above, and that
   ending it twice without asking stops the program.
 - That a separate program whose Juggler is a constant can be proved and released.
-- That tasks and regions of different Jugglers get different stamps, and are refused.
+- That tasks and regions of different Jugglers get different stamps, and that every call refuses them.
 - That running, marking, ending, reading and reporting don't panic, except on a foreign or ended task,
   a foreign region or an overflow.
 - That a million visits from inside 10,000 regions take under 10 s. So do a million requests that are
@@ -343,3 +381,20 @@ truth, beyond a total's bounds. An estimated ratio has no bounds.
 
 The proved counts are also compared with a cycle-by-cycle version, on random groups, seeds and marks,
 and with tasks that end at random.
+
+## Working on the package
+Run `stet test` as you work. A change has to pass `stet prove --thorough`, and then
+`stet test --thorough --scripts`. NOTES.md has the rules that it must keep.
+
+| To find | Look in |
+|-|-|
+| The public calls and their claims | juggler.stet, with the claims' terms in terms.stet |
+| The simulated processor | events.stet, work.stet and processor.stet |
+| Planning the rounds | assignments.stet, matching.stet, groups.stet and planner.stet |
+| Running a task | meter.stet, rotation.stet, account.stet and ledger.stet |
+| Regions | regions.stet, marks.stet and stopwatch.stet |
+| Adding, ending and pooling tasks | roster.stet, archive.stet and pooling.stet |
+| Figures | reading.stet, figures.stet and report.stet |
+| Where std's `has`, `find` and `sorted` mustn't be used | stand_ins.stet |
+| The proofs | proved.stet and laws/ for the results, history.stet for what they're judged against, and proofs/ for the lemmas |
+| The tests | Each module's .tests file, tests/ for the public calls, and test/ for whole programs |

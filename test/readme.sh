@@ -21,7 +21,7 @@ awk '/^```/ { file = "" }
 
 for program in examples/*.program; do
   cp "$program" src/main.stet
-  stet run src/main.stet >output.txt
+  stet run >output.txt
   diff "${program%.program}.expected" output.txt
 done
 
@@ -37,7 +37,7 @@ vary() {
 
 # The example of regions prints the same if its requests aren't ended.
 vary 'add_region' '/counters.end_task(request)/d'
-stet run src/main.stet >output.txt
+stet run >output.txt
 diff "${program%.program}.expected" output.txt
 
 # The example of a shared Juggler stops the whole program if it doesn't ask `has_task`. It's run

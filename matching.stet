@@ -36,13 +36,7 @@ pub fn extended(assignment: Assignment, events: [Event]) -> Assignment? {
     var tried = [false; counter_count]
     if not place(event, edit grown, edit tried) {
       prove every other: Assignment { not is_extension(other, assignment, events) } by {
-        if is_extension(other, assignment, events) {
-          prove every each: Event {
-            if counts(grown, each) { counts(other, each) }
-          }
-
-          too_few_counters(grown, tried, event, other)
-        }
+        if is_extension(other, assignment, events) { too_few_counters(grown, tried, event, other) }
       }
 
       return none

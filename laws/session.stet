@@ -41,7 +41,6 @@ fn play(session: Session) -> (Juggler, Task) fails NeverFits {
     }
 
     counters.run(tasks[slice.task], slice.work)
-    prove has_run(counters, ours, session.slices[..at + 1], session.ours)
     if slice.is_last and slice.task != session.ours {
       replace_task(edit counters, edit tasks, slice.task)
     }
